@@ -57,3 +57,37 @@ pub fn prime_factors(number: Number) -> List<Int> {
 
   factors
 }
+
+pub data PrimePair { small: Int, large: Int }
+
+pub spec fn is_prime_sum(number: Int, part: Int) -> Bool {
+  is_prime(part) and is_prime(number - part)
+}
+
+fn has_one_factor(number: Int) -> Bool {
+  require number >= 2
+  claim result == is_prime(number)
+
+  smallest_factor(number) == number
+}
+
+// Returns the two primes, closest together, that add up to the number. They may be equal.
+pub fn closest_pair(number: Number) -> PrimePair? {
+  claim if result is some(pair) {
+    is_prime(pair.small) and is_prime(pair.large) and pair.small + pair.large == number
+  }
+
+  claim if result is some(pair) { pair.small <= pair.large }
+  claim every part in 0..=number {
+    if is_prime_sum(number, part) {
+      result is some(pair) and pair.large - pair.small <= (number - 2 * part).abs()
+    }
+  }
+
+  for small in reverse 2..number / 2 + 1 {
+    large = number - small
+    if has_one_factor(small) and has_one_factor(large) { return PrimePair { small, large } }
+  }
+
+  none
+}

@@ -1,0 +1,94 @@
+// What the count shows, in order, and the words that go with each picture.
+import ./primes { Number, PrimePair }
+
+pub type Grouping =
+  | product(List<Int>)  // nested rings, with the outermost factor first
+  | sum(PrimePair)      // an interlude of two rings
+
+pub type Scene { pub readonly number: Number, pub readonly grouping: Grouping }
+  claim if @grouping is :product(factors) {
+    primes.product(factors) == @number and every factor in factors { primes.is_prime(factor) }
+  }
+  claim if @grouping is :sum(pair) {
+    pair.small + pair.large == @number
+      and primes.is_prime(pair.small)
+      and primes.is_prime(pair.large)
+  }
+  claim if @grouping is :sum(pair) {
+    every part in 0..=@number {
+      if primes.is_prime_sum(@number, part) {
+        pair.large - pair.small <= (@number - 2 * part).abs()
+      }
+    }
+  }
+
+pub fn factored(number: Number) -> Scene {
+  claim result.number == number and result.grouping is :product(_)
+
+  Scene { number, grouping: :product(primes.prime_factors(number)) }
+}
+
+// Returns none for an odd number, and for 2, which is no sum of two primes.
+pub fn interlude(number: Number) -> Scene? {
+  claim if result is some(scene) {
+    number % 2 == 0 and scene.number == number and scene.grouping is :sum(_)
+  }
+
+  claim every part in 0..=number {
+    if number % 2 == 0 and primes.is_prime_sum(number, part) { result is not none }
+  }
+
+  if number % 2 != 0 { return none }
+  Scene { number, grouping: :sum(try primes.closest_pair(number)) }
+}
+
+// Whether a scene is the next number's product, or the interlude of the number just shown.
+pub spec fn follows(scene: Scene, previous: Scene) -> Bool {
+  match scene.grouping {
+    :product(_) => scene.number == previous.number + 1
+    :sum(_) => scene.number == previous.number and previous.grouping is :product(_)
+  }
+}
+
+pub fn count(first: Number, last: Number, has_interludes: Bool) -> List<Scene> {
+  require first <= last
+  claim result.size > 0 and result[0].number == first and result[0].grouping is :product(_)
+  claim result[result.size - 1].number == last
+  claim every at in 1..result.size { follows(result[at], result[at - 1]) }
+
+  var scenes = List<Scene>(), number = first
+  loop {
+    scenes.push(factored(number))
+    if has_interludes and interlude(number) is some(scene) { scenes.push(scene) }
+    if number == last { return scenes }
+    number += 1
+  }
+}
+
+pub fn Scene.equation(self) -> Text {
+  match @grouping {
+    :product([]) => "1"
+    :product([prime]) => "{prime} is prime"
+    :product(factors) => "{@number} = " + factors.map(factor => "{factor}").join(" × ")
+    :sum(pair) => "{@number} = {pair.small} + {pair.large}"
+  }
+}
+
+// Says how to read the picture, as in "3 groups of 2 pairs".
+pub fn Scene.description(self) -> Text {
+  match @grouping {
+    :product([]) => "one dot"
+    :product([2]) => "one pair"
+    :product([prime]) => "one ring of {prime}"
+    :product(factors) => describe_nesting(factors)
+    :sum(_) => "two primes"
+  }
+}
+
+fn describe_nesting(factors: [Int]) -> Text {
+  match factors {
+    [count, 2] => "{count} pairs"
+    [count, size] => "{count} rings of {size}"
+    else => "{factors[0]} groups of {describe_nesting(factors[1..])}"
+  }
+}

@@ -1,0 +1,22 @@
+fn equations(first: Number, last: Number, has_interludes: Bool) -> List<Text> {
+  count(first, last, has_interludes).map(scene => scene.equation())
+}
+
+expect equations(1, 4, false) == ["1", "2 is prime", "3 is prime", "4 = 2 × 2"]
+expect equations(12, 12, true) == ["12 = 3 × 2 × 2", "12 = 5 + 7"]
+
+test "only even numbers above 2 have an interlude, though 5 is 2 + 3" {
+  expect equations(2, 5, true)
+    == ["2 is prime", "3 is prime", "4 = 2 × 2", "4 = 2 + 2", "5 is prime"]
+}
+
+test "every even number from 4 to 2,000 has its interlude" {
+  expect count(1, 2000, true).size == 2000 + 999
+}
+
+expect factored(1).description() == "one dot"
+expect factored(2).description() == "one pair"
+expect factored(7).description() == "one ring of 7"
+expect factored(12).description() == "3 groups of 2 pairs"
+expect factored(15).description() == "5 rings of 3"
+expect factored(90).description() == "5 groups of 3 groups of 3 pairs"
