@@ -1,0 +1,153 @@
+// Fits a figure to the screen. A picture holds the very numbers that go in the SVG, so what's
+// checked here can't be undone by rounding later.
+import vectors { vec2 }
+import ./figures { Figure, Outline, Point }
+import ./primes { Number }
+import ./scenes { Scene }
+
+// These are in pixels. The stage is the part of the screen above the caption.
+pub const screen_width = 1600
+pub const screen_height = 900
+pub const stage_height = 730
+const margin = 20
+const largest_radius = 70
+
+// Positions are whole numbers of units. A count that goes higher needs more units to a pixel.
+pub data Grid { units_per_pixel: Int }
+
+pub fn Grid.reaching(last: Number) -> Grid { Grid { units_per_pixel: 10 + last / 10 } }
+
+pub data Spot { x: Int, y: Int }
+
+// A group's outline: all the points within `radius` of a polygon, a line or a single spot.
+pub data Shape { corners: List<Spot>, radius: Int }
+
+pub type Picture {
+  pub readonly scene: Scene,
+  pub readonly grid: Grid,
+  pub readonly radius: Int,
+  pub readonly dots: List<Spot>,
+  pub readonly layers: List<List<Shape>>,  // outermost first
+}
+  claim @dots.size == @scene.number and @radius > 0
+  claim every i in 0..@dots.size {
+    every j in 0..@dots.size { i == j or are_apart(@dots[i], @dots[j], @radius) }
+  }
+  claim every dot in @dots {
+    @radius <= dot.x <= screen_width * @grid.units_per_pixel - @radius
+      and @radius <= dot.y <= stage_height * @grid.units_per_pixel - @radius
+  }
+
+pub spec fn are_apart(a: Spot, b: Spot, radius: Int) -> Bool {
+  (a.x - b.x) * (a.x - b.x) + (a.y - b.y) * (a.y - b.y) > 4 * radius * radius
+}
+
+fn touch(a: Spot, b: Spot, radius: Int) -> Bool {
+  require radius > 0
+  claim result == not are_apart(a, b, radius)
+
+  (across, down, reach) = ((a.x - b.x).abs(), (a.y - b.y).abs(), 2 * radius)
+  across <= reach and down <= reach and across * across + down * down <= reach * reach
+}
+
+// Sweeps from left to right, so that each dot is only compared with those in a narrow strip.
+fn any_touch(dots: [Spot], radius: Int) -> Bool {
+  require radius > 0
+  claim result or every i in 0..dots.size {
+    every j in 0..dots.size { i == j or are_apart(dots[i], dots[j], radius) }
+  }
+
+  order = List.filled_by(dots.size, index => index).sorted_by(index => dots[index].x)
+  prove every i in 0..dots.size { order.has(i) }
+  for at in 0..order.size {
+    invariant every done in 0..at {
+      every later in done + 1..order.size {
+        are_apart(dots[order[done]], dots[order[later]], radius)
+      }
+    }
+
+    dot = dots[order[at]]
+    var next = at + 1
+    while next < order.size and dots[order[next]].x - dot.x <= 2 * radius {
+      invariant every later in at + 1..next { are_apart(dot, dots[order[later]], radius) }
+
+      if touch(dot, dots[order[next]], radius) { return true }
+      next += 1
+    }
+
+    prove every later in next..order.size { are_apart(dot, dots[order[later]], radius) } by {
+      prove dots[order[later]].x - dot.x > 2 * radius
+    }
+  }
+
+  false
+}
+
+fn is_on_stage(dot: Spot, radius: Int, grid: Grid) -> Bool {
+  radius <= dot.x <= screen_width * grid.units_per_pixel - radius
+    and radius <= dot.y <= stage_height * grid.units_per_pixel - radius
+}
+
+// Maps a figure's points to the grid.
+type Projection { scale: F64, shift: Point }
+
+fn whole(length: F64) -> Int {
+  length.round().to_int() else panic("a length is off the grid")
+}
+
+fn Projection.spot(self, point: Point) -> Spot {
+  placed = point.scale(@scale) + @shift
+  Spot { x: whole(placed.x), y: whole(placed.y) }
+}
+
+fn Projection.shape(self, outline: Outline) -> Shape {
+  var corners = List<Spot>()
+  for corner in outline.corners { _ = corners.push_unique(@spot(corner)) }
+  Shape { corners, radius: whole(outline.radius * @scale) }
+}
+
+// Returns the top left and bottom right corners of all that's drawn.
+fn bounds(figure: Figure) -> (Point, Point) {
+  var low = figure.dots[0], high = figure.dots[0]
+  for dot in figure.dots {
+    low = low.min(dot - vec2(1.0, 1.0))
+    high = high.max(dot + vec2(1.0, 1.0))
+  }
+
+  for layer in figure.layers.first_items(1) {
+    for outline in layer {
+      reach = vec2(outline.radius, outline.radius)
+      for corner in outline.corners {
+        low = low.min(corner - reach)
+        high = high.max(corner + reach)
+      }
+    }
+  }
+
+  (low, high)
+}
+
+// Centers the figure on the stage, as large as it can be.
+fn projection(figure: Figure, grid: Grid) -> Projection {
+  (low, high) = bounds(figure)
+  stage = vec2(F64(screen_width), F64(stage_height))
+  room = (stage - vec2(F64(2 * margin), F64(2 * margin))).over(high - low)
+  units = F64(grid.units_per_pixel)
+  scale = min(min(room.x, room.y), F64(largest_radius)) * units
+  Projection { scale, shift: stage.scale(units / 2.0) - low.mix(high, 0.5).scale(scale) }
+}
+
+pub fn draw(scene: Scene, grid: Grid) -> Picture {
+  claim result.scene == scene and result.grid == grid
+
+  figure = figures.arrange(scene)
+  view = projection(figure, grid)
+  radius = whole(view.scale)
+  dots = figure.dots.map(dot => view.spot(dot))
+  if radius <= 0 or any_touch(dots, radius) or not dots.all(dot => is_on_stage(dot, radius, grid)) {
+    panic("a figure's dots should stand apart, on the stage")
+  }
+
+  layers = figure.layers.map(layer => layer.map(outline => view.shape(outline)))
+  Picture { scene, grid, radius, dots, layers }
+}
