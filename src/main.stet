@@ -1,23 +1,29 @@
 // The command line.
 import cli
+import io
+import ./dance
 import ./primes { Number }
 import ./scenes
+import ./svg
 
 // Counts from FIRST to LAST with dots that regroup into prime factors.
 data Options {
   first: Number,
   last: Number?,     // where to stop, if not at FIRST
   interludes: Bool,  // also split each even number into two prime rings
+  out: cli.File?,    // save the SVG here, instead of printing it
 } where (last else first) >= first, "LAST is below FIRST, but the count goes upward"
 
 Options is cli.Cli {
-  first as "FIRST", last as "LAST", interludes as "-i --interludes"
+  first as "FIRST", last as "LAST", interludes as "-i --interludes", out as "-o --out"
 }
 
 fn main() -> u8 {
   options = cli.read<Options>("dots") catch e { return cli.report(e) }
-  for scene in scenes.count(options.first, options.last else options.first, options.interludes) {
-    Console.print("{scene.equation()}: {scene.description()}")
+  count = scenes.count(options.first, options.last else options.first, options.interludes)
+  frames = dance.choreograph(count)
+  io.save_or_print(options.out?.path(), add => svg.write(frames, add)) catch e {
+    return io.report(1, "dots: {e}")
   }
 
   0

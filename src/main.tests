@@ -1,12 +1,30 @@
 // These tests run the real main on a simulated machine.
-import server/scenarios { CommandResult, run_command }
+import server/scenarios { CommandResult, read_file, run_command }
 
 fn with_tool(steps: fn()) { scenarios.run(main, autostart: false, steps) }
 
-test "prints each scene's caption" with scenarios {
+test "twelve is twelve dots above its multiplication" with scenarios {
   with_tool(() => {
-    expect run_command("4 5 -i").stdout
-      == "4 = 2 × 2: 2 pairs\n4 = 2 + 2: two primes\n5 is prime: one ring of 5\n"
+    CommandResult { exit_code, stdout, stderr } = run_command("12")
+    expect exit_code == 0 and stderr == ""
+    expect stdout.count("<circle") == 12
+    expect stdout.contains(">12 = 3 × 2 × 2<") and stdout.contains(">3 groups of 2 pairs<")
+  })
+}
+
+test "--out saves what would have been printed" with scenarios {
+  with_tool(() => {
+    expect run_command("1 9 -i --out count.svg") == CommandResult {}
+    expect read_file("count.svg") == run_command("1 9 -i").stdout
+  })
+}
+
+test "a file that can't be saved is reported" with scenarios {
+  with_tool(() => {
+    expect run_command("5 -o nowhere/count.svg") == CommandResult {
+      exit_code: 1,
+      stderr: "dots: \"nowhere/count.svg\": no such file or folder\n",
+    }
   })
 }
 

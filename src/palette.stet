@@ -1,0 +1,47 @@
+// The colors, chosen to stay distinct on a washed-out projector.
+import ./scenes { Scene }
+
+pub const paper = "#fffcf5"
+pub const ink = "#26304a"
+pub const soft_ink = "#5d6680"
+
+// Each depth has to stand out from the one around it, so two shades take turns.
+pub fn outline(depth: Int) -> Str {
+  if depth % 2 == 0 { "#e9e2d2" } else { paper }
+}
+
+const wheel: List<[Int; 3]> = [
+  [230, 57, 70],
+  [244, 140, 6],
+  [76, 168, 60],
+  [0, 150, 170],
+  [52, 100, 220],
+  [156, 70, 200],
+]
+
+// Returns the color that's `step` out of `steps` of the way around the wheel.
+fn hue(step: Int, steps: Int) -> Text {
+  (at, beyond) = (step * wheel.size / steps, step * wheel.size % steps)
+  (from, to) = (wheel[at], wheel[(at + 1) % wheel.size])
+  var color = "#"
+  for channel in 0..3 {
+    color.add(((from[channel] * (steps - beyond) + to[channel] * beyond) / steps).hex(2))
+  }
+
+  color
+}
+
+// Each outermost group has its own color, and a prime's ring is a rainbow.
+pub fn dot(scene: Scene, seat: Int) -> Text {
+  match scene.grouping {
+    :product([]) => hue(0, 1)
+    :product([count, ..]) => hue(seat / (scene.number / count), count)
+    :sum(pair) => hue(if seat < pair.small { 0 } else { 1 }, 2)
+  }
+}
+
+test "twelve has three colors, four dots of each" {
+  colors = List.filled_by(12, seat => dot(scenes.factored(12), seat))
+  expect colors.chunks_by(color => color).map(run => run.size) == [4, 4, 4]
+  expect Set.of(colors).size == 3
+}
