@@ -33,7 +33,7 @@ fn Figure.core(self) -> Point { @outline.corners[0] }
 // Both of these grow with the figure, so that an outer group stands further from its neighbors
 // than an inner one does, and the nesting shows even without the outlines.
 fn Figure.spacing(self) -> F64 { 0.1 + 0.07 * @outline.radius }
-fn Figure.padding(self) -> F64 { 0.2 + 0.04 * @outline.radius }
+fn Figure.padding(self) -> F64 { 0.34 + 0.03 * @outline.radius }
 
 // Turns a point about the origin by the angle of `turn`, and then shifts it.
 fn moved(point: Point, turn: Point, shift: Point) -> Point { point.rotate(turn) + shift }

@@ -12,6 +12,15 @@ test "twelve is twelve dots above its multiplication" with scenarios {
   })
 }
 
+test "one picture is still, and a range plays once unless it's told to repeat" with scenarios {
+  with_tool(() => {
+    expect not run_command("12").stdout.contains("<animate")
+    once = run_command("1 3").stdout
+    expect once.contains(`dur="10s" fill="freeze"`) and not once.contains("repeatCount")
+    expect run_command("1 3 --pace 1s --repeat").stdout.contains(`dur="2.5s" repeatCount=`)
+  })
+}
+
 test "--out saves what would have been printed" with scenarios {
   with_tool(() => {
     expect run_command("1 9 -i --out count.svg") == CommandResult {}
@@ -28,12 +37,13 @@ test "a file that can't be saved is reported" with scenarios {
   })
 }
 
-table Mistake  | arguments: Str | message: Str {
-  no_range     | ""             | "FIRST"
-  zero         | "0 5"          | "FIRST"
-  negative     | "-3 5"         | "FIRST"
-  not_a_number | "1 ten"        | "LAST"
-  downward     | "9 3"          | "LAST is below FIRST"
+table Mistake  | arguments: Str  | message: Str {
+  no_range     | ""              | "FIRST"
+  zero         | "0 5"           | "FIRST"
+  negative     | "-3 5"          | "FIRST"
+  not_a_number | "1 ten"         | "LAST"
+  downward     | "9 3"           | "LAST is below FIRST"
+  no_time      | "1 5 --pace 0s" | "more than 0s"
 }
 
 test "a mistake on the command line is named, and nothing is drawn" (mistake: Mistake)

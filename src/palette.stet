@@ -7,7 +7,7 @@ pub const soft_ink = "#5d6680"
 
 // Each depth has to stand out from the one around it, so two shades take turns.
 pub fn outline(depth: Int) -> Str {
-  if depth % 2 == 0 { "#e9e2d2" } else { paper }
+  if depth % 2 == 0 { "#ddd4bf" } else { paper }
 }
 
 const wheel: List<[Int; 3]> = [

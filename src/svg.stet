@@ -4,22 +4,26 @@ import io
 import ./dance { Frame }
 import ./palette
 import ./pictures { Picture, Shape, screen_height, screen_width, stage_height }
+import ./timeline { Pace, Timeline, Track, arrival, departure, rest }
 
 const caption_width = 1500
 
-pub fn write(frames: [Frame], add: fn([u8]) fails io.Error) {
+// A viewer that can't animate shows the first picture.
+pub fn write(frames: [Frame], pace: Pace, repeats: Bool, add: fn([u8]) fails io.Error) {
   require frames.size > 0
 
-  opening = frames[0]
+  timing = Timeline { scene_count: frames.size, pace, repeats }
   add("""
     <svg xmlns="http://www.w3.org/2000/svg" viewBox="0 0 {screen_width} {screen_height}" style="background:{palette.paper}" font-family="Verdana, DejaVu Sans, sans-serif" text-anchor="middle">
     <title>Dots dance into factors</title>
     <rect width="{screen_width}" height="{screen_height}" fill="{palette.paper}"/>
 
     """)
-  add(backdrop(opening.picture))
-  add("<svg id=\"dots\" {grid_attributes(opening.picture)}>\n")
-  for dot in 0..opening.seats.size { add(circle(opening, dot)) }
+  for scene, frame in frames { add(backdrop(frame.picture, scene, timing)) }
+
+  closing = frames[frames.size - 1].picture
+  add("<svg id=\"dots\" {grid_attributes(closing)}>\n")
+  for dot in 0..closing.dots.size { add(circle(frames, dot, timing)) }
   add("</svg>\n</svg>\n")
 }
 
@@ -30,10 +34,15 @@ fn grid_attributes(picture: Picture) -> Text {
 }
 
 // Draws all that belongs to one picture alone: the outlines of its groups, and its caption.
-fn backdrop(picture: Picture) -> Text {
+fn backdrop(picture: Picture, scene: Int, timing: Timeline) -> Text {
+  var opacity = Track("opacity", if scene == 0 { "1" } else { "0" })
+  if scene > 0 { opacity.change(arrival(scene), rest(scene), "1") }
+  if scene < timing.scene_count - 1 { opacity.change(departure(scene), departure(scene) + 1, "0") }
+
   equation = line_of_text(picture.scene.equation(), stage_height + 80, 80, palette.ink)
   description = line_of_text(picture.scene.description(), stage_height + 138, 38, palette.soft_ink)
-  "<g class=\"scene\">\n{outlines(picture)}{equation}{description}</g>\n"
+  contents = timing.animation(opacity) + outlines(picture) + equation + description
+  "<g class=\"scene\" opacity=\"{opacity.start()}\">\n{contents}</g>\n"
 }
 
 // A line that would be too wide is set smaller. Its characters average under 0.6 of the font size.
@@ -66,8 +75,37 @@ fn polygon(shape: Shape) -> Text {
   "M" + shape.corners.map(corner => "{corner.x} {corner.y}").join("L") + "Z"
 }
 
-fn circle(frame: Frame, dot: Int) -> Text {
+// How a dot looks at rest, as the values of its attributes.
+type Pose { position: Text, radius: Text, color: Text }
+
+fn pose(frame: Frame, dot: Int) -> Pose {
   spot = frame.spot(dot)
-  color = palette.dot(frame.picture.scene, frame.seats[dot])
-  "<circle transform=\"translate({spot.x} {spot.y})\" r=\"{frame.picture.radius}\" fill=\"{color}\"/>\n"
+  Pose {
+    position: "{spot.x} {spot.y}",
+    radius: "{frame.picture.radius}",
+    color: palette.dot(frame.picture.scene, frame.seats[dot]),
+  }
+}
+
+// Draws one dot for the whole count. It travels in its old group's color, so that the group can be
+// seen to stay together. A dot that joins later grows from nothing in its seat, in dark ink.
+fn circle(frames: [Frame], dot: Int, timing: Timeline) -> Text {
+  joins = frames.partition_point(frame => frame.seats.size <= dot)
+  first = pose(frames[joins], dot)
+  start = if joins == 0 { first } else { Pose { ..first, radius: "0", color: palette.ink } }
+
+  var position = Track("transform", start.position)
+  var radius = Track("r", start.radius), color = Track("fill", start.color)
+  for scene in max(joins, 1)..frames.size {
+    next = pose(frames[scene], dot)
+    position.change(departure(scene - 1), arrival(scene), next.position)
+    radius.change(departure(scene - 1), arrival(scene), next.radius)
+    color.change(arrival(scene), rest(scene), next.color)
+  }
+
+  animations = timing.animation(position) + timing.animation(radius) + timing.animation(color)
+  """
+    <circle transform="translate({start.position})" r="{start.radius}" fill="{start.color}">{animations}</circle>
+
+    """
 }
