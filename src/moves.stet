@@ -93,8 +93,12 @@ fn Move.share_out(self, hosts: [Group], take arriving: List<Group>) -> List<List
 
     var berths = List<Int>()  // This has a host once for each group of this size that it can take.
     for host, free in room { berths.grow_by(free / size, host) }
+
+    // Smaller groups bid for any spare berths, so that the room that's left is near them.
+    spare = max(berths.size - largest.size, 0)
+    bidders = largest + waiting.sorted_by(group => -group.size).first_items(spare)
     chosen = pairing.assign(
-      largest.map(group => center(@starts, [group]) - start_center),
+      bidders.map(group => center(@starts, [group]) - start_center),
       berths.map(host => host_points[host]),
     )
 

@@ -1,4 +1,5 @@
 import ./pictures { Grid }
+import ./primes
 import ./scenes { Scene }
 
 // Returns every group of a scene that has two dots or more, as its first dot and its size.
@@ -84,6 +85,16 @@ test "a ring that has to break up parts into runs of neighbors" {
   seats = seats_between(scenes.factored(23), scenes.factored(24))
   for size in [8, 4, 2] {
     expect seats[..23].chunks_by(seat => seat / size).size == 24 / size
+  }
+}
+
+test "when a prime's ring breaks up, its arcs keep their order around the picture" {
+  for prime in [11, 13, 17, 19, 23, 29, 47, 53, 59, 71, 89] {
+    count = primes.prime_factors(prime + 1)[0]
+    seats = seats_between(scenes.factored(prime), scenes.factored(prime + 1))
+    var hosts = seats[..prime].map(seat => seat / ((prime + 1) / count))
+    hosts.dedup()
+    expect hosts == List.filled_by(count, step => (hosts[0] + step) % count)
   }
 }
 
