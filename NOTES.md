@@ -12,3 +12,14 @@
 4. An interlude shows the two primes, closest together, that add up to its number.
 5. In a move, each new group takes in as many whole old groups as it has room for.
 6. The count skips no number, and no dot is lost on the way: each step up adds just one.
+
+## Other rules
+- The largest factor is the outermost ring, and the caption lists the factors from the outside in.
+- Nested pairs alternate between across and down, so a power of two is a grid.
+- An interlude comes after its number's product, with the smaller ring on the left. 2 has none, and nor does an odd number.
+- Old groups that join one ring sit side by side on it. A ring that has to break up parts into runs of neighbors.
+- Dots may pass over each other while they travel.
+- Each outermost group has its own color, and a prime's ring is a rainbow.
+- A picture rests for half of the pace. Its caption and outlines fade as the dots leave, and the next ones appear once they've arrived.
+- The count ends on its last picture and stays there. With `--repeat`, it cuts straight back to the first.
+- A viewer that can't animate shows the first picture.
