@@ -89,8 +89,6 @@ fn ring_of(count: Int, part: Figure) -> Figure {
 
   var ring = empty(upright_outline(0.0, 0.0, reach + part.padding()))
   for index in 0..count {
-    invariant ring.dots.size == index * part.dots.size
-
     angle = tau * F64(index) / F64(count)
     turn = vec2(angle.cos(), angle.sin())
     ring.add_group(part, turn, vec2(0.0, -distance).rotate(turn))

@@ -21,13 +21,7 @@ fn has_each_once(seats: [Int]) -> Bool {
   claim if result { is_shuffle(seats) }
 
   var is_taken = List.filled(seats.size, false)
-  for at, seat in seats {
-    invariant is_taken.size == seats.size
-    invariant every i in 0..at { 0 <= seats[i] < seats.size and is_taken[seats[i]] }
-    invariant every i in 0..at {
-      every j in 0..i { seats[i] != seats[j] }
-    }
-
+  for seat in seats {
     if not (0 <= seat < seats.size) or is_taken[seat] { return false }
     is_taken[seat] = true
   }

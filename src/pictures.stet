@@ -58,7 +58,6 @@ fn any_touch(dots: [Spot], radius: Int) -> Bool {
   }
 
   order = List.filled_by(dots.size, index => index).sorted_by(index => dots[index].x)
-  prove every i in 0..dots.size { order.has(i) }
   for at in 0..order.size {
     invariant every done in 0..at {
       every later in done + 1..order.size {

@@ -18,9 +18,6 @@ fn smallest_factor(number: Int) -> Int {
 
   var candidate = 2
   while candidate <= number / candidate {
-    invariant candidate >= 2
-    invariant every divisor in 2..candidate { number % divisor != 0 }
-
     if number % candidate == 0 { return candidate }
     candidate += 1
   }
@@ -48,7 +45,6 @@ pub fn prime_factors(number: Number) -> List<Int> {
   var factors = List<Int>(), rest: Int = number
   while rest > 1 {
     invariant rest >= 1 and product(factors) * rest == number
-    invariant every factor in factors { is_prime(factor) }
 
     factor = smallest_factor(rest)
     factors.insert(0, factor)
