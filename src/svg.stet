@@ -22,15 +22,15 @@ pub fn write(frames: [Frame], pace: Pace, repeats: Bool, add: fn([u8]) fails io.
   for scene, frame in frames { add(backdrop(frame.picture, scene, timing)) }
 
   closing = frames[frames.size - 1].picture
-  add("<svg id=\"dots\" {grid_attributes(closing)}>\n")
+  add("<g id=\"dots\" {grid_transform(closing)}>\n")
   for dot in 0..closing.dots.size { add(circle(frames, dot, timing)) }
-  add("</svg>\n</svg>\n")
+  add("</g>\n</svg>\n")
 }
 
-// These make an inner <svg> measure in the picture's units.
-fn grid_attributes(picture: Picture) -> Text {
-  units = picture.grid.units_per_pixel
-  "viewBox=\"0 0 {screen_width * units} {screen_height * units}\""
+// Makes a group measure in the picture's units. An inner <svg> with a viewBox would do that too,
+// but Chromium gives it a clock of its own, and the dots could then drift from their captions.
+fn grid_transform(picture: Picture) -> Text {
+  "transform=\"scale({1.0 / F64(picture.grid.units_per_pixel)})\""
 }
 
 // Draws all that belongs to one picture alone: the outlines of its groups, and its caption.
@@ -56,7 +56,7 @@ fn line_of_text(text: Str, baseline: Int, font_size: Int, color: Str) -> Text {
 fn outlines(picture: Picture) -> Text {
   if picture.layers.is_empty() { return "" }
 
-  var text = "<svg {grid_attributes(picture)} stroke-linecap=\"round\" stroke-linejoin=\"round\">\n"
+  var text = "<g {grid_transform(picture)} stroke-linecap=\"round\" stroke-linejoin=\"round\">\n"
   for depth, layer in picture.layers {
     color = palette.outline(depth)
     for alike in layer.chunks_by(shape => shape.radius) {
@@ -68,7 +68,7 @@ fn outlines(picture: Picture) -> Text {
     }
   }
 
-  text + "</svg>\n"
+  text + "</g>\n"
 }
 
 fn polygon(shape: Shape) -> Text {

@@ -8,6 +8,7 @@ import subprocess
 import xml.etree.ElementTree as ElementTree
 
 SVG = "{http://www.w3.org/2000/svg}"
+SCENES = SVG + "g[@class='scene']"
 
 
 def is_prime(number):
@@ -82,12 +83,14 @@ def check_nesting(members, factors, groups):
 
 
 def check_picture(root, time, number, pair):
-    scenes = root.findall(SVG + "g")
+    scenes = root.findall(SCENES)
     [scene] = [each for each in scenes if value_at(each, "opacity", time) != "0"]
     assert value_at(scene, "opacity", time) == "1"
 
-    stage = root.find(SVG + "svg")
-    _, _, width, height = numbers_in(stage.get("viewBox"))
+    stage = root.find(SVG + "g[@id='dots']")
+    assert all(outlines.get("transform") == stage.get("transform") for outlines in scene.findall(SVG + "g"))
+    scale = float(re.fullmatch(r"scale\((.*)\)", stage.get("transform"))[1])
+    width = numbers_in(root.get("viewBox"))[2] / scale
     dots = []
     for circle in stage:
         radius = int(value_at(circle, "r", time))
@@ -96,7 +99,7 @@ def check_picture(root, time, number, pair):
     assert len(dots) == number
 
     caption = scene.find(SVG + "text")
-    caption_top = (int(caption.get("y")) - int(caption.get("font-size"))) * height / 900
+    caption_top = (int(caption.get("y")) - int(caption.get("font-size"))) / scale
     for index, (center, radius) in enumerate(dots):
         assert radius <= center.real <= width - radius
         assert radius <= center.imag <= caption_top - radius
@@ -126,7 +129,8 @@ def check_count(first, last, interludes):
 
     command = [os.environ["PROGRAM"], str(first), str(last)] + ["--interludes"] * interludes
     root = ElementTree.fromstring(subprocess.check_output(command))
-    assert len(root.findall(SVG + "g")) == len(expected)
+    assert len(root.findall(SCENES)) == len(expected)
+    assert root.find(f".//{SVG}svg") is None, "an inner svg would run on its own clock"
 
     # Pictures come 4 seconds apart, and each rests for 2.
     seconds = 4 * len(expected) - 2
