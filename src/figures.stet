@@ -1,5 +1,4 @@
 // Arranges dots in nested rings. Lengths are in dot radii, and y grows downward.
-import arrays
 import math { pi, tau }
 import vectors { Vec2, vec2 }
 import ./primes { PrimePair }
@@ -39,7 +38,9 @@ fn Figure.padding(self) -> F64 { 0.34 + 0.03 * @outline.radius }
 fn moved(point: Point, turn: Point, shift: Point) -> Point { point.rotate(turn) + shift }
 
 fn Outline.moved(self, turn: Point, shift: Point) -> Outline {
-  Outline { corners: arrays.map(@corners, corner => moved(corner, turn, shift)), radius: @radius }
+  var corners = @corners
+  for edit corner in corners { corner = moved(corner, turn, shift) }
+  Outline { corners, radius: @radius }
 }
 
 fn Figure.add_group(edit self, group: Figure, turn: Point, shift: Point) {
