@@ -10,6 +10,10 @@ pub spec fn product(factors: [Int]) -> Int {
   if factors.size == 0 { 1 } else { factors[0] * product(factors[1..]) }
 }
 
+pub spec fn is_largest_first(factors: [Int]) -> Bool {
+  every at in 1..factors.size { factors[at - 1] >= factors[at] }
+}
+
 // Returns the smallest divisor above 1.
 fn smallest_factor(number: Int) -> Int {
   require number >= 2
@@ -41,17 +45,31 @@ proof fn has_small_partner(number: Int, divisor: Int, bound: Int) {
 pub fn prime_factors(number: Number) -> List<Int> {
   claim every factor in result { is_prime(factor) }
   claim product(result) == number
+  claim is_largest_first(result)
 
   var factors = List<Int>(), rest: Int = number
   while rest > 1 {
     invariant rest >= 1 and product(factors) * rest == number
+    invariant is_largest_first(factors)
+    invariant if factors.size > 0 {
+      every divisor in 2..factors[0] { rest % divisor != 0 }
+    }
 
     factor = smallest_factor(rest)
+    prove every divisor in 2..factor { rest / factor % divisor != 0 } by {
+      divides_multiple(divisor, rest / factor, factor)
+    }
+
     factors.insert(0, factor)
     rest /= factor
   }
 
   factors
+}
+
+proof fn divides_multiple(divisor: Int, number: Int, times: Int) {
+  require divisor > 0, number > 0, times > 0
+  claim if number % divisor == 0 { number * times % divisor == 0 }
 }
 
 pub data PrimePair { small: Int, large: Int }

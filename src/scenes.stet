@@ -9,6 +9,8 @@ pub type Scene { pub readonly number: Number, pub readonly grouping: Grouping }
   claim if @grouping is :product(factors) {
     primes.product(factors) == @number and every factor in factors { primes.is_prime(factor) }
   }
+  claim if @grouping is :product(factors) { primes.is_largest_first(factors) }
+  claim if @grouping is :sum(pair) { @number % 2 == 0 and pair.small <= pair.large }
   claim if @grouping is :sum(pair) {
     pair.small + pair.large == @number
       and primes.is_prime(pair.small)
