@@ -52,16 +52,36 @@ pub spec fn follows(scene: Scene, previous: Scene) -> Bool {
   }
 }
 
+// Whether a scene is the product of an even number that two primes add up to.
+pub spec fn awaits_interlude(scene: Scene) -> Bool {
+  scene.grouping is :product(_)
+    and scene.number % 2 == 0
+    and any part in 0..=scene.number { primes.is_prime_sum(scene.number, part) }
+}
+
+pub spec fn has_every_interlude(scenes: [Scene]) -> Bool {
+  every at in 0..scenes.size {
+    if awaits_interlude(scenes[at]) { at + 1 < scenes.size and scenes[at + 1].grouping is :sum(_) }
+  }
+}
+
 pub fn count(first: Number, last: Number, has_interludes: Bool) -> List<Scene> {
   require first <= last
   claim result.size > 0 and result[0].number == first and result[0].grouping is :product(_)
   claim result[result.size - 1].number == last
   claim every at in 1..result.size { follows(result[at], result[at - 1]) }
 
+  // No interlude is shown unasked, and none that was asked for is dropped.
+  claim every scene in result { has_interludes or scene.grouping is :product(_) }
+  claim if has_interludes { has_every_interlude(result) }
+
   var scenes = List<Scene>(), number = first
   loop {
+    invariant if has_interludes { has_every_interlude(scenes) }
+
     scenes.push(factored(number))
     if has_interludes and interlude(number) is some(scene) { scenes.push(scene) }
+    prove if has_interludes { has_every_interlude(scenes) }
     if number == last { return scenes }
     number += 1
   }
