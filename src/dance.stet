@@ -9,6 +9,12 @@ pub type Frame { pub readonly picture: Picture, pub readonly seats: List<Int> }
 
 pub fn Frame.spot(self, dot: Int) -> Spot { @picture.dots[@seats[dot]] }
 
+// The harm that a wrong seat would do: two dots of a resting picture in one place.
+pub proof fn dots_rest_apart(frame: Frame, dot: Int, other: Int) {
+  require 0 <= dot < other < frame.picture.scene.number
+  claim pictures.are_apart(frame.spot(dot), frame.spot(other), frame.picture.radius)
+}
+
 fn opening(take picture: Picture) -> Frame {
   seats = List.filled_by(picture.dots.size, dot => dot)
   Frame { picture, seats }
@@ -23,14 +29,41 @@ fn Frame.followed_by(self, take picture: Picture) -> Frame {
   Frame { picture, seats }
 }
 
+// Whether one set of circles can play these frames: they measure in the same units, and each has
+// the dots of the one before, and at most one more.
+pub spec fn is_dance(frames: [Frame]) -> Bool {
+  every at in 1..frames.size {
+    frames[at].picture.grid == frames[0].picture.grid
+      and 0 <= frames[at].seats.size - frames[at - 1].seats.size <= 1
+  }
+}
+
+// Returns the frame that a dot joins in. It's in none before that one, and in all that follow.
+pub fn entrance(frames: [Frame], dot: Int) -> Int {
+  proved require is_dance(frames)
+  claim every at, frame in frames { (dot < frame.seats.size) == (at >= result) }
+
+  prove every later in 0..frames.size {
+    every earlier in 0..later { frames[earlier].seats.size <= frames[later].seats.size }
+  }
+
+  frames.partition_point(frame => frame.seats.size <= dot)
+}
+
 pub fn choreograph(count: [Scene]) -> List<Frame> {
   require count.size > 0
-  claim result.size == count.size
+  proved require every at in 1..count.size { scenes.follows(count[at], count[at - 1]) }
+  claim result.size == count.size and is_dance(result)
   claim every at in 0..count.size { result[at].picture.scene == count[at] }
 
   grid = Grid.reaching(count[count.size - 1].number)
   var frames: List<Frame> = [opening(pictures.draw(count[0], grid))]
   for at in 1..count.size {
+    invariant frames.size == at
+    invariant every done, frame in frames {
+      frame.picture.scene == count[done] and frame.picture.grid == grid
+    }
+
     frames.push(frames[at - 1].followed_by(pictures.draw(count[at], grid)))
   }
 

@@ -21,6 +21,16 @@ Options is cli.Cli {
   first as "FIRST", last as "LAST", interludes as "-i --interludes", out as "-o --out"
 }
 
+// What's written is the count that the command line asked for.
+claim before svg.write(frames, pace, repeats, _) {
+  any cli.read<Options>(_, _, _, _, _) returned options {
+    frames.map(frame => frame.picture.scene)
+        == scenes.count(options.first, options.last else options.first, options.interludes)
+      and pace == options.pace
+      and repeats == options.repeat
+  }
+}
+
 fn main() -> u8 {
   options = cli.read<Options>("dots") catch e { return cli.report(e) }
   count = scenes.count(options.first, options.last else options.first, options.interludes)

@@ -11,6 +11,12 @@ const caption_width = 1500
 // A viewer that can't animate shows the first picture.
 pub fn write(frames: [Frame], pace: Pace, repeats: Bool, add: fn([u8]) fails io.Error) {
   require frames.size > 0
+  proved require dance.is_dance(frames)
+
+  // Every dot and outline is drawn in the units that it was checked in.
+  claim before grid_transform(picture) {
+    every frame in frames { frame.picture.grid == picture.grid }
+  }
 
   timing = Timeline { scene_count: frames.size, pace, repeats }
   add("""
@@ -90,7 +96,9 @@ fn pose(frame: Frame, dot: Int) -> Pose {
 // Draws one dot for the whole count. It travels in its old group's color, so that the group can be
 // seen to stay together. A dot that joins later grows from nothing in its seat, in dark ink.
 fn circle(frames: [Frame], dot: Int, timing: Timeline) -> Text {
-  joins = frames.partition_point(frame => frame.seats.size <= dot)
+  proved require dance.is_dance(frames)
+
+  joins = dance.entrance(frames, dot)
   first = pose(frames[joins], dot)
   start = if joins == 0 { first } else { Pose { ..first, radius: "0", color: palette.ink } }
 
