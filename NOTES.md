@@ -4,6 +4,7 @@
 - May the two primes of an interlude be equal? We say yes, so 10 is 5 + 5 and not 3 + 7. Otherwise 4 and 6 would have no interlude.
 - What multiplication goes under a prime, or under 1? We write "13 is prime" and "1", since 1 × 13 would make 1 look like a prime factor.
 - What does "keep old groups together where possible" ask for? We take it as rule 5.
+- Do hundreds of groups still each need a color of their own? Up to 337 get one. Beyond that, first at 694 = 347 × 2, neighbors can round to the same shade. We leave that, since no eye could tell the next shade from it, and the outlines still part them.
 
 ## Rules that must always hold
 1. Every resting picture has exactly as many dots as its number.
@@ -19,7 +20,7 @@
 - An interlude comes after its number's product, with the smaller ring on the left. 2 has none, and nor does an odd number.
 - Old groups that join one ring sit side by side on it. A ring that has to break up parts into runs of neighbors.
 - Dots may pass over each other while they travel.
-- Each outermost group has its own color, and a prime's ring is a rainbow.
+- Each outermost group has its own color (but see the open question), and a prime's ring is a rainbow.
 - A picture rests for half of the pace. Its caption and outlines fade as the dots leave, and the next ones appear once they've arrived.
 - The count ends on its last picture and stays there. With `--repeat`, it cuts straight back to the first.
 - A viewer that can't animate shows the first picture.

@@ -1,5 +1,28 @@
 // The nesting of a picture's dots, as runs of their positions in the picture's list.
+import ./primes
 import ./scenes { Scene }
+
+// Which group a seat belongs to, among all those at one depth. Depth 0 has the outermost groups.
+// The runs below, the colors and the outlines are each held to this one definition.
+pub spec fn group_of(scene: Scene, depth: Int, seat: Int) -> Int {
+  match scene.grouping {
+    :product(factors) => seat / size_at(factors, depth)
+    :sum(pair) => if seat < pair.small { 0 } else { 1 }
+  }
+}
+
+// How many groups there are at one depth.
+pub spec fn count_at(scene: Scene, depth: Int) -> Int {
+  match scene.grouping {
+    :product(factors) => primes.product(factors[..min(max(depth + 1, 0), factors.size)])
+    :sum(_) => 2
+  }
+}
+
+// How many dots each group at one depth of a product has. At depth -1 that's all of them.
+pub spec fn size_at(factors: [Int], depth: Int) -> Int {
+  primes.product(factors[min(max(depth + 1, 0), factors.size)..])
+}
 
 pub data Group {
   first: Int,
@@ -7,8 +30,30 @@ pub data Group {
   inner_sizes: List<Int> = [],  // of the groups inside it, largest first. A plain ring has none.
 }
 
+pub spec fn Group.has(self, seat: Int) -> Bool { @first <= seat < @first + @size }
+
+// Whether a run is one of a product's groups, with all the nesting that's inside it.
+pub spec fn Group.is_at(self, factors: [Int], depth: Int, index: Int) -> Bool {
+  @size == size_at(factors, depth)
+    and @first == index * @size
+    and @inner_sizes.size == max(factors.size - depth - 2, 0)
+    and every at, size in @inner_sizes { size == size_at(factors, depth + 1 + at) }
+}
+
 // Returns the whole of a product, or an interlude's two rings.
 pub fn outermost(scene: Scene) -> List<Group> {
+  claim if scene.grouping is :product(factors) {
+    result.size == 1 and result[0].is_at(factors, -1, 0)
+  }
+
+  claim if scene.grouping is :sum(_) {
+    result.size == 2 and every index, ring in result {
+      ring.is_ring() and every seat: Int {
+        ring.has(seat) == (0 <= seat < scene.number and group_of(scene, 0, seat) == index)
+      }
+    }
+  }
+
   match scene.grouping {
     :product(factors) => [Group { first: 0, size: scene.number, inner_sizes: inner_sizes(factors) }]
     :sum(pair) => [
@@ -19,8 +64,14 @@ pub fn outermost(scene: Scene) -> List<Group> {
 }
 
 fn inner_sizes(factors: [Int]) -> List<Int> {
+  claim result.size == max(factors.size - 1, 0)
+  claim every depth, size in result { size == size_at(factors, depth) }
+
   var sizes = List<Int>(), size = 1
   for depth in reverse 1..factors.size {
+    invariant size == size_at(factors, depth - 1) and sizes.size == max(factors.size - depth, 0)
+    invariant every at, inner in sizes { inner == size_at(factors, depth - 1 + at) }
+
     size *= factors[depth]
     sizes.insert(0, size)
   }
@@ -32,15 +83,62 @@ pub fn Group.is_ring(self) -> Bool { @inner_sizes.is_empty() }
 
 // Returns the groups one level down, which for a ring are its single dots.
 pub fn Group.parts(self) -> List<Group> {
+  claim if @size % @part_size() == 0 { result.size * @part_size() == @size }
+  claim every at, part in result { part.is_part(self, at) }
+
   [size, ..] = @inner_sizes else return @arcs(1)
   List.filled_by(@size / size, index => {
     Group { first: @first + index * size, size, inner_sizes: copy @inner_sizes[1..] }
   })
 }
 
+// Whether a run is the one at a position among a group's equal parts.
+pub spec fn Group.is_part(self, group: Group, at: Int) -> Bool {
+  @size == group.part_size()
+    and @first == group.first + at * @size
+    and @inner_sizes == group.inner_sizes[min(1, group.inner_sizes.size)..]
+}
+
+pub spec fn Group.part_size(self) -> Int { @inner_sizes.first() else 1 }
+
+// A group's parts are the groups one depth further in, and there are as many as that depth's
+// factor. So, starting from `outermost`, every run that a move walks down to is one of the scene's
+// groups.
+pub proof fn parts_are_groups(
+  factors: [Int],
+  group: Group,
+  depth: Int,
+  index: Int,
+  part: Group,
+  at: Int,
+) {
+  require every factor in factors { factor >= 2 }
+  require -1 <= depth < factors.size - 1
+  require group.is_at(factors, depth, index), part.is_part(group, at)
+  claim group.size == factors[depth + 1] * part.size
+  claim part.is_at(factors, depth + 1, index * factors[depth + 1] + at)
+
+  prove factors[depth + 1..][1..] == factors[depth + 2..]
+  prove part.size == size_at(factors, depth + 1)
+}
+
+pub proof fn runs_are_groups(scene: Scene, run: Group, depth: Int, index: Int, seat: Int) {
+  require scene.grouping is :product(factors) and run.is_at(factors, depth, index)
+  require 0 <= seat < scene.number
+  claim run.has(seat) == (group_of(scene, depth, seat) == index)
+}
+
 // Cuts a ring into runs of neighbors. Only the last can be shorter than `size`.
 pub fn Group.arcs(self, size: Int) -> List<Group> {
   require size > 0
+  claim every arc in result { arc.is_ring() and 1 <= arc.size <= size }
+  claim every at, arc in result {
+    every seat: Int {
+      arc.has(seat) == (@has(seat) and (seat - @first) / size == at)
+    }
+  }
+
+  claim result.size * size >= @size
 
   List.filled_by(@size.ceil_div(size), index => {
     Group { first: @first + index * size, size: min(size, @size - index * size) }

@@ -1,4 +1,5 @@
 // The colors, chosen to stay distinct on a washed-out projector.
+import ./groups
 import ./scenes { Scene }
 
 pub const paper = "#fffcf5"
@@ -33,6 +34,9 @@ fn hue(step: Int, steps: Int) -> Text {
 
 // Each outermost group has its own color, and a prime's ring is a rainbow.
 pub fn dot(scene: Scene, seat: Int) -> Text {
+  require 0 <= seat < scene.number
+  claim result == hue(groups.group_of(scene, 0, seat), groups.count_at(scene, 0))
+
   match scene.grouping {
     :product([]) => hue(0, 1)
     :product([count, ..]) => hue(seat / (scene.number / count), count)
@@ -44,4 +48,11 @@ test "twelve has three colors, four dots of each" {
   colors = List.filled_by(12, seat => dot(scenes.factored(12), seat))
   expect colors.chunks_by(color => color).map(run => run.size) == [4, 4, 4]
   expect Set.of(colors).size == 3
+}
+
+// With more groups than this, two neighbors on the wheel can round to the same color.
+test "up to 337 groups each have a color of their own" {
+  for count in 1..=337 {
+    expect Set.of(List.filled_by(count, step => hue(step, count))).size == count
+  }
 }

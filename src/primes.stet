@@ -7,6 +7,8 @@ pub spec fn is_prime(number: Int) -> Bool {
 }
 
 pub spec fn product(factors: [Int]) -> Int {
+  claim if every factor in factors { factor >= 1 } { result >= 1 }
+
   if factors.size == 0 { 1 } else { factors[0] * product(factors[1..]) }
 }
 
