@@ -4,6 +4,7 @@ import vectors { vec2 }
 import ./figures { Figure, Outline, Point }
 import ./primes { Number }
 import ./scenes { Scene }
+import ./sweep { Bounds }
 
 // These are in pixels. The stage is the part of the screen above the caption.
 pub const screen_width = 1600
@@ -50,36 +51,38 @@ fn touch(a: Spot, b: Spot, radius: Int) -> Bool {
   across <= reach and down <= reach and across * across + down * down <= reach * reach
 }
 
-// Sweeps from left to right, so that each dot is only compared with those in a narrow strip.
 fn any_touch(dots: [Spot], radius: Int) -> Bool {
   require radius > 0
   claim result or every i in 0..dots.size {
     every j in 0..dots.size { i == j or are_apart(dots[i], dots[j], radius) }
   }
 
-  order = List.filled_by(dots.size, index => index).sorted_by(index => dots[index].x)
-  for at in 0..order.size {
-    invariant every done in 0..at {
-      every later in done + 1..order.size {
-        are_apart(dots[order[done]], dots[order[later]], radius)
-      }
+  squares = dots.map(dot => square_around(dot, radius))
+  pairs = sweep.meeting_pairs(squares)
+  prove every i in 0..dots.size {
+    every j in 0..dots.size {
+      squares[i].meets(squares[j]) or are_apart(dots[i], dots[j], radius)
     }
-
-    dot = dots[order[at]]
-    var next = at + 1
-    while next < order.size and dots[order[next]].x - dot.x <= 2 * radius {
-      invariant every later in at + 1..next { are_apart(dot, dots[order[later]], radius) }
-
-      if touch(dot, dots[order[next]], radius) { return true }
-      next += 1
-    }
-
-    prove every later in next..order.size { are_apart(dot, dots[order[later]], radius) } by {
-      prove dots[order[later]].x - dot.x > 2 * radius
-    }
+  } by {
+    touching_squares_meet(dots[i], dots[j], radius)
   }
 
-  false
+  pairs.any(((i, j)) => touch(dots[i], dots[j], radius))
+}
+
+proof fn touching_squares_meet(a: Spot, b: Spot, radius: Int) {
+  require radius > 0
+  claim are_apart(a, b, radius)
+    or ((a.x - b.x).abs() <= 2 * radius and (a.y - b.y).abs() <= 2 * radius)
+}
+
+fn square_around(center: Spot, radius: Int) -> Bounds {
+  Bounds {
+    left: center.x - radius,
+    top: center.y - radius,
+    right: center.x + radius,
+    bottom: center.y + radius,
+  }
 }
 
 fn is_on_stage(dot: Spot, radius: Int, grid: Grid) -> Bool {
