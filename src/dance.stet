@@ -1,7 +1,8 @@
 // Follows each dot through the whole count. Dots are numbered in the order that they join.
 import ./moves
-import ./pictures { Grid, Picture, Spot }
+import ./pictures { Grid, Picture }
 import ./scenes { Scene }
+import ./shapes { Spot }
 
 // A resting picture, and which of its seats each dot is in.
 pub type Frame { pub readonly picture: Picture, pub readonly seats: List<Int> }

@@ -4,6 +4,7 @@ import vectors { vec2 }
 import ./figures { Figure, Outline, Point }
 import ./primes { Number }
 import ./scenes { Scene }
+import ./shapes { Shape, Spot }
 import ./sweep { Bounds }
 
 // These are in pixels. The stage is the part of the screen above the caption.
@@ -18,10 +19,14 @@ pub data Grid { units_per_pixel: Int }
 
 pub fn Grid.reaching(last: Number) -> Grid { Grid { units_per_pixel: 10 + last / 10 } }
 
-pub data Spot { x: Int, y: Int }
-
-// A group's outline: all the points within `radius` of a polygon, a line or a single spot.
-pub data Shape { corners: List<Spot>, radius: Int }
+fn Grid.stage(self) -> Bounds {
+  Bounds {
+    left: 0,
+    top: 0,
+    right: screen_width * @units_per_pixel,
+    bottom: stage_height * @units_per_pixel,
+  }
+}
 
 pub type Picture {
   pub readonly scene: Scene,
@@ -37,6 +42,10 @@ pub type Picture {
   claim every dot in @dots {
     @radius <= dot.x <= screen_width * @grid.units_per_pixel - @radius
       and @radius <= dot.y <= stage_height * @grid.units_per_pixel - @radius
+  }
+  claim every layer in @layers { shapes.are_all_clear(layer) }
+  claim every layer in @layers {
+    every shape in layer { stays_on_stage(shape, @grid) }
   }
 
 pub spec fn are_apart(a: Spot, b: Spot, radius: Int) -> Bool {
@@ -88,6 +97,24 @@ fn square_around(center: Spot, radius: Int) -> Bounds {
 fn is_on_stage(dot: Spot, radius: Int, grid: Grid) -> Bool {
   radius <= dot.x <= screen_width * grid.units_per_pixel - radius
     and radius <= dot.y <= stage_height * grid.units_per_pixel - radius
+}
+
+pub spec fn stays_on_stage(shape: Shape, grid: Grid) -> Bool {
+  every spot: Spot {
+    if shape.covers(spot) {
+      0 <= spot.x <= screen_width * grid.units_per_pixel
+        and 0 <= spot.y <= stage_height * grid.units_per_pixel
+    }
+  }
+}
+
+fn is_spaced_on_stage(layer: [Shape], grid: Grid) -> Bool {
+  claim if result {
+    shapes.are_all_clear(layer) and every shape in layer { stays_on_stage(shape, grid) }
+  }
+
+  stage = grid.stage()
+  shapes.have_gaps(layer) and layer.all(shape => stage.contains(shape.bounds()))
 }
 
 // Maps a figure's points to the grid.
@@ -151,5 +178,9 @@ pub fn draw(scene: Scene, grid: Grid) -> Picture {
   }
 
   layers = figure.layers.map(layer => layer.map(outline => view.shape(outline)))
+  if not layers.all(layer => is_spaced_on_stage(layer, grid)) {
+    panic("a figure's outlines should stand apart, on the stage")
+  }
+
   Picture { scene, grid, radius, dots, layers }
 }

@@ -3,7 +3,8 @@
 import io
 import ./dance { Frame }
 import ./palette
-import ./pictures { Picture, Shape, screen_height, screen_width, stage_height }
+import ./pictures { Picture, screen_height, screen_width, stage_height }
+import ./shapes { Shape }
 import ./timeline { Pace, Timeline, Track, arrival, departure, rest }
 
 const caption_width = 1500

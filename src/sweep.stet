@@ -7,6 +7,10 @@ pub fn Bounds.meets(self, other: Bounds) -> Bool {
   @top <= other.bottom and other.top <= @bottom and @left <= other.right and other.left <= @right
 }
 
+pub fn Bounds.contains(self, other: Bounds) -> Bool {
+  @left <= other.left and other.right <= @right and @top <= other.top and other.bottom <= @bottom
+}
+
 pub spec fn has_pair(pairs: [(Int, Int)], a: Int, b: Int) -> Bool {
   pairs.has((a, b)) or pairs.has((b, a))
 }
