@@ -38,6 +38,22 @@ pub spec fn Shape.is_clear_of(self, other: Shape) -> Bool {
   every spot: Spot { not (@covers(spot) and other.covers(spot)) }
 }
 
+pub spec fn Shape.covers_disc(self, center: Spot, radius: Int) -> Bool {
+  every spot: Spot {
+    if is_within(spot, center, radius) { @covers(spot) }
+  }
+}
+
+pub spec fn is_within(a: Spot, b: Spot, reach: Int) -> Bool {
+  (a.x - b.x) * (a.x - b.x) + (a.y - b.y) * (a.y - b.y) <= reach * reach
+}
+
+pub spec fn Shape.covers_shape(self, inner: Shape) -> Bool {
+  every spot: Spot {
+    if inner.covers(spot) { @covers(spot) }
+  }
+}
+
 pub spec fn Shape.is_inside(self, bounds: Bounds) -> Bool {
   every spot: Spot {
     if @covers(spot) {
@@ -110,4 +126,77 @@ pub fn have_gaps(shapes: [Shape]) -> Bool {
 
   bounds = shapes.map(shape => shape.bounds())
   sweep.meeting_pairs(bounds).all(((i, j)) => has_gap(shapes[i], shapes[j]))
+}
+
+// These are the dot and cross products of the arrows from `origin` to `a` and to `b`.
+fn dot(origin: Spot, a: Spot, b: Spot) -> i128 {
+  claim result == exact_dot(origin, a, b)
+
+  i128(a.x - origin.x) * (b.x - origin.x) + i128(a.y - origin.y) * (b.y - origin.y)
+}
+
+fn cross(origin: Spot, a: Spot, b: Spot) -> i128 {
+  claim result == exact_cross(origin, a, b)
+
+  i128(a.x - origin.x) * (b.y - origin.y) - i128(a.y - origin.y) * (b.x - origin.x)
+}
+
+// Whether a spot is within `reach` of an edge's start, or of a point square across on the edge.
+fn is_beside(from: Spot, to: Spot, spot: Spot, reach: Int) -> Bool {
+  require reach >= 0
+  claim if result { is_near([from, to], spot, reach) }
+
+  limit = i128(reach) * reach
+  if dot(from, spot, spot) <= limit {
+    proof near_corner(from, to, spot, reach)
+    return true
+  }
+
+  (span, along, aside) = (dot(from, to, to), dot(from, to, spot), cross(from, to, spot))
+  if 0 < along < span and aside * aside <= limit * span {
+    proof near_edge(from, to, spot, reach)
+    return true
+  }
+
+  false
+}
+
+// The corners have to go clockwise on the screen, as a figure's do, or the inside isn't found.
+fn comes_near(corners: [Spot], spot: Spot, reach: Int) -> Bool {
+  claim if result { is_near(corners, spot, reach) }
+
+  if reach < 0 { return false }
+
+  var is_surrounded = corners.size > 0
+  for at, to in corners {
+    invariant if is_surrounded { corners.size > 0 and turns_clockwise(corners, spot, at) }
+
+    from = corners[if at == 0 { corners.size - 1 } else { at - 1 }]
+    if is_beside(from, to, spot, reach) {
+      proof near_part(corners, from, to, spot, reach)
+      return true
+    }
+
+    if cross(spot, from, to) <= 0 { is_surrounded = false }
+  }
+
+  if is_surrounded {
+    proof near_inside(corners, spot, reach)
+  }
+
+  is_surrounded
+}
+
+pub fn Shape.holds_disc(self, center: Spot, radius: Int) -> Bool {
+  require radius >= 0
+  claim if result { @covers_disc(center, radius) } by { disc_is_covered(self, center, radius) }
+
+  comes_near(@corners, center, @radius - radius)
+}
+
+pub fn Shape.holds(self, inner: Shape) -> Bool {
+  claim if result { @covers_shape(inner) } by { shape_is_covered(self, inner) }
+
+  reach = @radius - inner.radius
+  inner.corners.all(corner => comes_near(@corners, corner, reach))
 }

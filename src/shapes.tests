@@ -19,3 +19,24 @@ test "slanted capsules can lie side by side, but not cross" {
   expect not have_gaps([capsule, shape([(40, -30), (340, 370)], 30)])
   expect not have_gaps([capsule, shape([(0, 300), (400, 0)], 1)])
 }
+
+test "a shape holds a disc just when a ruler says so, upright or slanted" {
+  (width, height) = each((0, 0), (12, 0), (0, 12), (12, 16))
+  (cos, sin) = each((5, 0), (4, 3), (-3, 4))  // These also make every length 5 times as long.
+  upright = [(width, height), (0, height), (0, 0), (width, 0)]
+  outline = shape(upright.map(((x, y)) => (x * cos - y * sin, x * sin + y * cos)), 35)
+  for x in -8..=20 {
+    for y in -8..=24 {
+      (across, down) = (x - x.clamp(0, width), y - y.clamp(0, height))
+      center = Spot { x: x * cos - y * sin, y: x * sin + y * cos }
+      expect outline.holds_disc(center, 10) == (across * across + down * down <= 25)
+    }
+  }
+}
+
+test "a disc holds a capsule until one end pokes out" {
+  disc = shape([(0, 0)], 60)
+  expect disc.holds(shape([(0, 10), (30, 40)], 10))
+  expect not disc.holds(shape([(0, 10), (30, 41)], 10))
+  expect not disc.holds(shape([(0, 0)], 61))
+}
