@@ -1,6 +1,7 @@
 // Arranges dots in nested rings. Lengths are in dot radii, and y grows downward.
 import math { pi, tau }
 import vectors { Vec2, vec2 }
+import ./groups
 import ./primes { PrimePair }
 import ./scenes { Scene }
 
@@ -43,8 +44,32 @@ fn Outline.moved(self, turn: Point, shift: Point) -> Outline {
   Outline { corners, radius: @radius }
 }
 
+spec fn Figure.outlines_at(self, depth: Int) -> Int {
+  if 0 <= depth < @layers.size { @layers[depth].size } else { 0 }
+}
+
+// These give the layers and the outlines that a figure brings when it's a group in a larger one.
+spec fn Figure.layers_brought(self) -> Int {
+  if @dots.size == 1 { 0 } else { @layers.size + 1 }
+}
+
+spec fn Figure.outlines_brought(self, depth: Int) -> Int {
+  if @dots.size == 1 { 0 } else if depth == 0 { 1 } else { @outlines_at(depth - 1) }
+}
+
+spec fn Figure.has_outlines_of(self, count: Int, part: Figure) -> Bool {
+  @layers.size == (if count == 0 { 0 } else { part.layers_brought() })
+    and every depth in 0..@layers.size {
+      @layers[depth].size == count * part.outlines_brought(depth)
+    }
+}
+
 fn Figure.add_group(edit self, group: Figure, turn: Point, shift: Point) {
   claim @dots.size == (old @dots).size + group.dots.size
+  claim @layers.size == max((old @layers).size, group.layers_brought())
+  claim every depth in 0..@layers.size {
+    @layers[depth].size == (old self).outlines_at(depth) + group.outlines_brought(depth)
+  }
 
   @dots.append(group.dots.map(dot => moved(dot, turn, shift)))
   if group.dots.size == 1 { return }  // A lone dot needs no outline.
@@ -52,6 +77,12 @@ fn Figure.add_group(edit self, group: Figure, turn: Point, shift: Point) {
   @layers.grow_to(group.layers.size + 1, [])
   @layers[0].push(group.outline.moved(turn, shift))
   for depth, layer in group.layers {
+    invariant @layers.size == max((old @layers).size, group.layers_brought())
+    invariant every at in 0..@layers.size {
+      @layers[at].size
+        == (old self).outlines_at(at) + if at <= depth { group.outlines_brought(at) } else { 0 }
+    }
+
     @layers[depth + 1].append(layer.map(outline => outline.moved(turn, shift)))
   }
 }
@@ -64,7 +95,7 @@ fn one_dot() -> Figure {
 
 // Stacks two copies, each turned on its side, so that nested pairs alternate in direction.
 fn pair_of(part: Figure) -> Figure {
-  claim result.dots.size == 2 * part.dots.size
+  claim result.dots.size == 2 * part.dots.size and result.has_outlines_of(2, part)
 
   core = part.core()
   offset = core.x + part.outline.radius + part.spacing()
@@ -78,7 +109,7 @@ fn pair_of(part: Figure) -> Figure {
 // large enough for each copy to stay inside its own slice.
 fn ring_of(count: Int, part: Figure) -> Figure {
   require count >= 2
-  claim result.dots.size == count * part.dots.size
+  claim result.dots.size == count * part.dots.size and result.has_outlines_of(count, part)
 
   if count == 2 { return pair_of(part) }
 
@@ -90,6 +121,8 @@ fn ring_of(count: Int, part: Figure) -> Figure {
 
   var ring = empty(upright_outline(0.0, 0.0, reach + part.padding()))
   for index in 0..count {
+    invariant ring.has_outlines_of(index, part)
+
     angle = tau * F64(index) / F64(count)
     turn = vec2(angle.cos(), angle.sin())
     ring.add_group(part, turn, vec2(0.0, -distance).rotate(turn))
@@ -99,14 +132,23 @@ fn ring_of(count: Int, part: Figure) -> Figure {
 }
 
 fn nested_rings(factors: [Int]) -> Figure {
+  proved require every factor in factors { factor >= 2 }
   claim result.dots.size == primes.product(factors)
+  claim (result.dots.size == 1) == factors.is_empty()
+  claim result.layers.size == max(factors.size - 1, 0)
+  claim every depth, layer in result.layers { layer.size == primes.product(factors[..depth + 1]) }
 
   [outermost, ..] = factors else return one_dot()
+  prove every depth in 0..factors.size {
+    primes.product(factors[..depth + 1]) == outermost * primes.product(factors[1..][..depth])
+  }
+
   ring_of(outermost, nested_rings(factors[1..]))
 }
 
 fn side_by_side(pair: PrimePair) -> Figure {
   claim result.dots.size == pair.small + pair.large
+  claim result.layers.size == 1 and result.layers[0].size == 2
 
   left = ring_of(pair.small, one_dot())
   right = ring_of(pair.large, one_dot())
@@ -122,6 +164,8 @@ fn side_by_side(pair: PrimePair) -> Figure {
 
 pub fn arrange(scene: Scene) -> Figure {
   claim result.dots.size == scene.number
+  claim result.layers.size == groups.depth_count(scene)
+  claim every depth, layer in result.layers { layer.size == groups.count_at(scene, depth) }
 
   match scene.grouping {
     :product(factors) => nested_rings(factors)

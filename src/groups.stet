@@ -19,6 +19,14 @@ pub spec fn count_at(scene: Scene, depth: Int) -> Int {
   }
 }
 
+// How many depths have groups of more than one dot. Those are the groups that get outlines.
+pub spec fn depth_count(scene: Scene) -> Int {
+  match scene.grouping {
+    :product(factors) => max(factors.size - 1, 0)
+    :sum(_) => 1
+  }
+}
+
 // How many dots each group at one depth of a product has. At depth -1 that's all of them.
 pub spec fn size_at(factors: [Int], depth: Int) -> Int {
   primes.product(factors[min(max(depth + 1, 0), factors.size)..])

@@ -2,6 +2,7 @@
 // checked here can't be undone by rounding later.
 import vectors { vec2 }
 import ./figures { Figure, Outline, Point }
+import ./groups
 import ./primes { Number }
 import ./scenes { Scene }
 import ./shapes { Shape, Spot }
@@ -43,6 +44,8 @@ pub type Picture {
     @radius <= dot.x <= screen_width * @grid.units_per_pixel - @radius
       and @radius <= dot.y <= stage_height * @grid.units_per_pixel - @radius
   }
+  claim @layers.size == groups.depth_count(@scene)
+  claim every depth, layer in @layers { layer.size == groups.count_at(@scene, depth) }
   claim every layer in @layers { shapes.are_all_clear(layer) }
   claim every layer in @layers {
     every shape in layer { stays_on_stage(shape, @grid) }
