@@ -32,6 +32,20 @@ pub spec fn size_at(factors: [Int], depth: Int) -> Int {
   primes.product(factors[min(max(depth + 1, 0), factors.size)..])
 }
 
+// Returns each seat's group, at a depth that has outlines.
+pub fn membership(scene: Scene, depth: Int) -> List<Int> {
+  claim result.size == scene.number
+  claim every seat, group in result { group == group_of(scene, depth, seat) }
+
+  match scene.grouping {
+    :product(factors) => {
+      size = inner_sizes(factors)[depth]
+      List.filled_by(scene.number, seat => seat / size)
+    }
+    :sum(pair) => List.filled(pair.small, 0) + List.filled(pair.large, 1)
+  }
+}
+
 pub data Group {
   first: Int,
   size: Int,

@@ -44,8 +44,12 @@ pub type Picture {
     @radius <= dot.x <= screen_width * @grid.units_per_pixel - @radius
       and @radius <= dot.y <= stage_height * @grid.units_per_pixel - @radius
   }
+  // Each group has an outline around its own dots, which lies inside one of the layer above. No two
+  // of a layer share a spot, so none takes in any part of another group's dot.
   claim @layers.size == groups.depth_count(@scene)
   claim every depth, layer in @layers { layer.size == groups.count_at(@scene, depth) }
+  claim every depth, layer in @layers { encloses_groups(layer, @scene, depth, @dots, @radius) }
+  claim every depth in 1..@layers.size { is_nested(@layers[depth], @layers[depth - 1]) }
   claim every layer in @layers { shapes.are_all_clear(layer) }
   claim every layer in @layers {
     every shape in layer { stays_on_stage(shape, @grid) }
@@ -120,6 +124,64 @@ fn is_spaced_on_stage(layer: [Shape], grid: Grid) -> Bool {
   shapes.have_gaps(layer) and layer.all(shape => stage.contains(shape.bounds()))
 }
 
+pub spec fn encloses_groups(
+  layer: [Shape],
+  scene: Scene,
+  depth: Int,
+  dots: [Spot],
+  radius: Int,
+) -> Bool {
+  every seat, dot in dots {
+    group = groups.group_of(scene, depth, seat)
+    0 <= group < layer.size and layer[group].covers_disc(dot, radius)
+  }
+}
+
+fn holds_groups(layer: [Shape], scene: Scene, depth: Int, dots: [Spot], radius: Int) -> Bool {
+  claim if result { encloses_groups(layer, scene, depth, dots, radius) }
+
+  membership = groups.membership(scene, depth)
+  for seat, dot in dots {
+    if not layer[membership[seat]].holds_disc(dot, radius) { return false }
+  }
+
+  true
+}
+
+pub spec fn is_nested(layer: [Shape], above: [Shape]) -> Bool {
+  every inner in layer {
+    any outer in above { outer.covers_shape(inner) }
+  }
+}
+
+fn fits_inside(layer: [Shape], above: [Shape]) -> Bool {
+  claim if result { is_nested(layer, above) }
+
+  factor = layer.size / above.size
+  for at, inner in layer {
+    if not above[at / factor].holds(inner) { return false }
+  }
+
+  true
+}
+
+fn shows_nesting(layers: [List<Shape>], scene: Scene, dots: [Spot], radius: Int) -> Bool {
+  claim if result {
+    every depth, layer in layers { encloses_groups(layer, scene, depth, dots, radius) }
+  }
+
+  claim if result {
+    every depth in 1..layers.size { is_nested(layers[depth], layers[depth - 1]) }
+  }
+
+  for depth, layer in layers {
+    if not holds_groups(layer, scene, depth, dots, radius) { return false }
+    if depth > 0 and not fits_inside(layer, layers[depth - 1]) { return false }
+  }
+
+  true
+}
+
 // Maps a figure's points to the grid.
 type Projection { scale: F64, shift: Point }
 
@@ -183,6 +245,10 @@ pub fn draw(scene: Scene, grid: Grid) -> Picture {
   layers = figure.layers.map(layer => layer.map(outline => view.shape(outline)))
   if not layers.all(layer => is_spaced_on_stage(layer, grid)) {
     panic("a figure's outlines should stand apart, on the stage")
+  }
+
+  if not shows_nesting(layers, scene, dots, radius) {
+    panic("each outline should hold its group's dots and outlines")
   }
 
   Picture { scene, grid, radius, dots, layers }

@@ -16,3 +16,26 @@ test "every picture up to 600 passes the check and fills the stage, on its coars
     expect picture.radius == 70 * units or height > 500 * units or width > 1200 * units
   }
 }
+
+test "the nesting check finds a stray dot, an outline that pokes out, and another scene's groups" {
+  twelve = draw(scenes.factored(12), Grid.reaching(12))
+  (scene, layers, dots, radius) = (twelve.scene, twelve.layers, twelve.dots, twelve.radius)
+  expect shows_nesting(layers, scene, dots, radius)
+
+  var swapped = copy dots
+  swapped.swap(1, 2)  // These share a group of four, but not a pair.
+  expect not shows_nesting(layers, scene, swapped, radius)
+
+  var swollen = copy layers
+  swollen[1][5].radius = layers[0][2].radius + 2
+  expect not shows_nesting(swollen, scene, dots, radius)
+
+  expect not shows_nesting(layers[..1], scenes.interlude(12) else panic("even"), dots, radius)
+}
+
+test "an outline may reach the stage's edge, but not pass it" {
+  (x, y) = each((10, 300), (1590, 300), (300, 10), (300, 720))
+  (corners, grid) = (List.filled(1, Spot { x, y }), Grid { units_per_pixel: 1 })
+  expect is_spaced_on_stage([Shape { corners, radius: 10 }], grid)
+  expect not is_spaced_on_stage([Shape { corners, radius: 11 }], grid)
+}
