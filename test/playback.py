@@ -1,6 +1,7 @@
 #!/usr/bin/env python3
 """Plays the built program's SVG, and checks each resting picture from the file alone."""
 import bisect
+import functools
 import math
 import os
 import re
@@ -9,6 +10,13 @@ import xml.etree.ElementTree as ElementTree
 
 SVG = "{http://www.w3.org/2000/svg}"
 SCENES = SVG + "g[@class='scene']"
+STAGE = SVG + "g[@id='dots']"
+
+# Times are in paces. The file rounds each to within this much.
+ROUNDING = 0.001
+
+# A ring of up to this many dots has no two of one color.
+RAINBOW = 337
 
 
 def is_prime(number):
@@ -22,22 +30,60 @@ def factors_of(number):
     return []
 
 
+def description_of(factors):
+    if len(factors) <= 1:
+        return "one dot" if not factors else "one pair" if factors == [2] else f"one ring of {factors[0]}"
+    innermost = "pairs" if factors[-1] == 2 else f"rings of {factors[-1]}"
+    return " groups of ".join(map(str, factors[:-1])) + " " + innermost
+
+
 def numbers_in(text):
     return [int(digits) for digits in re.findall(r"-?\d+", text)]
 
 
-def value_at(element, attribute, time):
-    """Returns an attribute's value at a fraction of the way through, when it has to be steady."""
-    for child in element:
-        if child.get("attributeName") == attribute:
-            times = [float(key) for key in child.get("keyTimes").split(";")]
-            values = child.get("values").split(";")
-            assert times[0] == 0 and times[-1] == 1 and times == sorted(set(times))
-            assert len(times) == len(values) == len(child.get("keySplines").split(";")) + 1
-            at = bisect.bisect(times, time)
-            assert values[at - 1] == values[at], f"{attribute} changes during a rest"
-            return values[at]
+@functools.cache
+def track_of(element, attribute):
+    """Returns an attribute's key times, as fractions of the way through, and its value at each."""
+    animations = [child for child in element if child.get("attributeName") == attribute]
+    if not animations:
+        return [0, 1], [element.get(attribute)] * 2
+    [animation] = animations
+    times = [float(key) for key in animation.get("keyTimes").split(";")]
+    values = animation.get("values").split(";")
+    assert times[0] == 0 and times[-1] == 1 and times == sorted(set(times))
+    assert len(times) == len(values) == len(animation.get("keySplines").split(";")) + 1
+    return times, values
+
+
+def steady(start, end, length):
+    """Returns a view of the file, in which whatever is read has to hold still from start to end."""
+    def view(element, attribute):
+        times, values = track_of(element, attribute)
+        first = bisect.bisect(times, (start + ROUNDING) / length) - 1
+        last = bisect.bisect(times, (end - ROUNDING) / length)
+        assert len(set(values[first:last + 1])) == 1, f"{attribute} changes between {start} and {end}"
+        return values[first]
+    return view
+
+
+def unanimated(element, attribute):
+    """The view of a viewer that can't animate."""
     return element.get(attribute)
+
+
+def check_clocks(root, seconds, repeat):
+    """All the animations have to start, run and end together, in the way that `steady` assumes."""
+    assert root.find(f".//{SVG}svg") is None, "an inner svg would run on its own clock"
+    for animation in root.findall(".//*[@attributeName]"):
+        settings = {"dur": f"{seconds:g}s", "calcMode": "spline"}
+        settings |= {"repeatCount": "indefinite"} if repeat else {"fill": "freeze"}
+        if animation.get("attributeName") == "transform":
+            assert animation.tag == SVG + "animateTransform"
+            settings["type"] = "translate"
+        else:
+            assert animation.tag == SVG + "animate"
+        track = {"attributeName", "keyTimes", "keySplines", "values"}
+        assert {name: value for name, value in animation.items() if name not in track} == settings
 
 
 def distance_to_polygon(point, corners):
@@ -52,21 +98,25 @@ def distance_to_polygon(point, corners):
     return min(distances)
 
 
-def outlined_groups(scene, dots):
+def outlined_groups(scene, dots, paper):
     """Returns, for each outline, the set of dots that lie wholly inside it."""
-    groups = []
+    groups, shades = [], []
     for path in scene.iter(SVG + "path"):
         reach = int(path.get("stroke-width")) / 2
         for polygon in path.get("d").split("Z")[:-1]:
             corners = [complex(*numbers_in(corner)) for corner in polygon.split("L")]
             inside = set()
-            for index, (center, radius) in enumerate(dots):
+            for index, (center, radius) in dots.items():
                 distance = distance_to_polygon(center, corners)
                 if distance + radius <= reach:
                     inside.add(index)
                 else:
                     assert distance - radius >= reach, "an outline cuts through a dot"
+            assert not any(group <= inside for group in groups), "an outline is painted over"
+            behind = [paper] + [shade for group, shade in zip(groups, shades) if inside < group]
+            assert path.get("stroke") == path.get("fill") != behind[-1], "an outline doesn't show"
             groups.append(inside)
+            shades.append(path.get("fill"))
     return groups
 
 
@@ -82,44 +132,60 @@ def check_nesting(members, factors, groups):
         check_nesting(part, factors[1:], inner)
 
 
-def check_picture(root, time, number, pair):
-    scenes = root.findall(SCENES)
-    [scene] = [each for each in scenes if value_at(each, "opacity", time) != "0"]
-    assert value_at(scene, "opacity", time) == "1"
+def check_colors(colors, groups):
+    outermost = [group for group in groups if not any(group < other for other in groups)]
+    alike = [{dot for dot in colors if colors[dot] == color} for color in set(colors.values())]
+    if outermost:
+        assert sorted(alike, key=min) == sorted(outermost, key=min)
+    else:
+        assert len(alike) >= min(len(colors), RAINBOW)
 
-    stage = root.find(SVG + "g[@id='dots']")
-    assert all(outlines.get("transform") == stage.get("transform") for outlines in scene.findall(SVG + "g"))
+
+def check_picture(root, view, number, pair):
+    [scene] = [each for each in root.findall(SCENES) if view(each, "opacity") != "0"]
+    assert view(scene, "opacity") == "1"
+
+    stage = root.find(STAGE)
+    assert stage is root[-1], "the dots are painted over"
+    for outlines in scene.findall(SVG + "g"):
+        assert outlines.get("transform") == stage.get("transform")
+        assert outlines.get("stroke-linecap") == outlines.get("stroke-linejoin") == "round"
     scale = float(re.fullmatch(r"scale\((.*)\)", stage.get("transform"))[1])
     width = numbers_in(root.get("viewBox"))[2] / scale
-    dots = []
-    for circle in stage:
-        radius = int(value_at(circle, "r", time))
+    dots, colors = {}, {}
+    for index, circle in enumerate(stage):
+        assert circle.get("transform").startswith("translate(")
+        radius = int(view(circle, "r"))
         if radius > 0:
-            dots.append((complex(*numbers_in(value_at(circle, "transform", time))), radius))
+            dots[index] = (complex(*numbers_in(view(circle, "transform"))), radius)
+            colors[index] = view(circle, "fill")
     assert len(dots) == number
 
-    caption = scene.find(SVG + "text")
+    caption, description = scene.findall(SVG + "text")
     caption_top = (int(caption.get("y")) - int(caption.get("font-size"))) / scale
-    for index, (center, radius) in enumerate(dots):
+    discs = list(dots.values())
+    for index, (center, radius) in enumerate(discs):
         assert radius <= center.real <= width - radius
         assert radius <= center.imag <= caption_top - radius
-        assert all(abs(center - other) > radius + reach for other, reach in dots[:index])
+        assert all(abs(center - other) > radius + reach for other, reach in discs[:index])
 
-    groups = outlined_groups(scene, dots)
+    groups = outlined_groups(scene, dots, root.find(SVG + "rect").get("fill"))
+    check_colors(colors, groups)
     if pair:
-        assert caption.text == f"{number} = {pair[0]} + {pair[1]}"
+        assert caption.text == f"{number} = {pair[0]} + {pair[1]}" and description.text == "two primes"
         assert [len(group) for group in groups] == list(pair) and not groups[0] & groups[1]
         return
 
     factors = factors_of(number)
-    check_nesting(set(range(number)), factors, groups)
+    check_nesting(set(dots), factors, groups)
+    assert description.text == description_of(factors)
     if len(factors) > 1:
         assert caption.text == f"{number} = " + " × ".join(map(str, factors))
     else:
         assert caption.text == (f"{number} is prime" if factors else "1")
 
 
-def check_count(first, last, interludes):
+def check_count(first, last, interludes, pace=None, repeat=False):
     expected = []
     for number in range(first, last + 1):
         expected.append((number, None))
@@ -128,19 +194,23 @@ def check_count(first, last, interludes):
             expected.append((number, min(pairs, key=lambda pair: pair[1] - pair[0])))
 
     command = [os.environ["PROGRAM"], str(first), str(last)] + ["--interludes"] * interludes
+    command += ["--repeat"] * repeat + (["--pace", f"{pace}s"] if pace else [])
     root = ElementTree.fromstring(subprocess.check_output(command))
     assert len(root.findall(SCENES)) == len(expected)
-    assert root.find(f".//{SVG}svg") is None, "an inner svg would run on its own clock"
 
-    # Pictures come 4 seconds apart, and each rests for 2.
-    seconds = 4 * len(expected) - 2
-    assert {element.get("dur") for element in root.iter()} <= {None, f"{seconds}s"}
+    # Each picture rests for the first half of its pace, and the last rest ends the count.
+    length = len(expected) - 0.5
+    check_clocks(root, length * (pace or 4), repeat)
+    check_picture(root, unanimated, *expected[0])
     for index, (number, pair) in enumerate(expected):
         print("checking", number, pair or "")
-        check_picture(root, (4 * index + 1) / seconds, number, pair)
+        check_picture(root, steady(index, index + 0.5, length), number, pair)
 
 
 check_count(1, 130, interludes=True)
 check_count(10, 30, interludes=False)
 check_count(509, 513, interludes=True)
 check_count(729, 729, interludes=False)
+check_count(12, 40, interludes=True, pace=2.5, repeat=True)
+check_count(97, 100, interludes=False, pace=0.25)
+check_count(4, 4, interludes=True, pace=600, repeat=True)
