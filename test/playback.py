@@ -1,6 +1,8 @@
 #!/usr/bin/env python3
-"""Plays the built program's SVG, and checks each resting picture from the file alone."""
+"""Plays the built program's SVG, and checks each resting picture and each move from the file alone."""
 import bisect
+import cmath
+import collections
 import functools
 import math
 import os
@@ -17,6 +19,9 @@ ROUNDING = 0.001
 
 # A ring of up to this many dots has no two of one color.
 RAINBOW = 337
+
+# Dots go by their circle's position in the file. The groups include the whole of a product.
+Picture = collections.namedtuple("Picture", "dots colors groups")
 
 
 def is_prime(number):
@@ -174,7 +179,8 @@ def check_picture(root, view, number, pair):
     if pair:
         assert caption.text == f"{number} = {pair[0]} + {pair[1]}" and description.text == "two primes"
         assert [len(group) for group in groups] == list(pair) and not groups[0] & groups[1]
-        return
+        assert max(dots[dot][0].real for dot in groups[0]) < min(dots[dot][0].real for dot in groups[1])
+        return Picture(dots, colors, groups)
 
     factors = factors_of(number)
     check_nesting(set(dots), factors, groups)
@@ -183,6 +189,52 @@ def check_picture(root, view, number, pair):
         assert caption.text == f"{number} = " + " × ".join(map(str, factors))
     else:
         assert caption.text == (f"{number} is prime" if factors else "1")
+    return Picture(dots, colors, [set(dots)] + groups)
+
+
+def rings_of(picture):
+    """Returns each innermost group's dots, in their order around it."""
+    rings = []
+    for group in picture.groups:
+        if not any(other < group for other in picture.groups):
+            hub = sum(picture.dots[dot][0] for dot in group) / len(group)
+            rings.append(sorted(group, key=lambda dot: cmath.phase(picture.dots[dot][0] - hub)))
+    return rings
+
+
+def are_neighbors(dots, ring):
+    return sum(dot in dots and ring[at - 1] not in dots for at, dot in enumerate(ring)) <= 1
+
+
+def check_regrouping(old, new):
+    assert old.dots.keys() <= new.dots.keys(), "a dot is lost"
+
+    # A new group may only have room to spare for groups of a size if none of those was broken up.
+    for size in {len(group) for group in old.groups}:
+        supply = [group for group in old.groups if len(group) == size]
+        for room in {len(host) for host in new.groups}:
+            arrivals = [sum(group <= host for group in supply) for host in new.groups if len(host) == room]
+            if sum(arrivals) < len(supply):
+                assert set(arrivals) == {room // size}, f"a group of {size} is broken up needlessly"
+
+    for ring in rings_of(new):
+        assert all(are_neighbors(group, ring) for group in old.groups if group <= set(ring))
+    for ring in rings_of(old):
+        assert all(are_neighbors(host, ring) for host in new.groups), "a ring is scattered"
+
+
+def check_travel(root, view, old, new):
+    assert all(view(scene, "opacity") == "0" for scene in root.findall(SCENES))
+    stage, ink = root.find(STAGE), root.find(f"{SCENES}/{SVG}text").get("fill")
+    for dot in new.dots:
+        assert view(stage[dot], "fill") == old.colors.get(dot, ink)
+    assert all(view(circle, "r") == "0" for dot, circle in enumerate(stage) if dot not in new.dots)
+
+
+def check_no_dot_vanishes(root):
+    for circle in root.find(STAGE):
+        shows = [radius != "0" for radius in track_of(circle, "r")[1]]
+        assert shows == sorted(shows)
 
 
 def check_count(first, last, interludes, pace=None, repeat=False):
@@ -202,9 +254,17 @@ def check_count(first, last, interludes, pace=None, repeat=False):
     length = len(expected) - 0.5
     check_clocks(root, length * (pace or 4), repeat)
     check_picture(root, unanimated, *expected[0])
+    check_no_dot_vanishes(root)
+    previous = None
     for index, (number, pair) in enumerate(expected):
         print("checking", number, pair or "")
-        check_picture(root, steady(index, index + 0.5, length), number, pair)
+        picture = check_picture(root, steady(index, index + 0.5, length), number, pair)
+        if previous:
+            check_regrouping(previous, picture)
+
+            # A caption takes a tenth of the pace to fade out, and the next a tenth to fade in.
+            check_travel(root, steady(index - 0.4, index - 0.1, length), previous, picture)
+        previous = picture
 
 
 check_count(1, 130, interludes=True)
