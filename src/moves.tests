@@ -53,6 +53,14 @@ test "that also holds where the pairing is halved" {
   check_whole_groups(scenes.count(1017, 1020, false))
 }
 
+type Higher = Int where 260 <= it <= 1500  // The check takes quadratic time.
+
+test "and it holds for moves picked from higher in the count" (number: Higher) {
+  set_time_limit(120s)
+  check_whole_groups(scenes.count(number, number + 1, false))
+  check_whole_groups(scenes.count(number, number, true))
+}
+
 test "an interlude's rings take in as many whole groups as they have room for" {
   for number in 4..=260 by 2 { check_whole_groups(scenes.count(number, number, true)) }
 }

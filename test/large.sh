@@ -1,6 +1,6 @@
 #!/bin/sh
 # Runs counts far beyond a classroom's. The program checks each picture as it draws it, and would
-# stop if the dots touched.
+# stop if the dots or the outlines touched.
 set -eu
 
 expect_count() {
@@ -17,8 +17,9 @@ expect_count 1499 'class="scene"'
 expect_count 100004 '<circle'
 expect_count 1 '>100003 is prime<'
 
-# These are the deepest nestings of rings and of pairs near that size.
-for number in 177147 131072; do
+# These are the deepest nestings of rings and of pairs near that size, and then a ring of 100,003
+# outlined pairs.
+for number in 177147 131072 200006; do
   "$PROGRAM" "$number" > count.svg
   expect_count "$number" '<circle'
 done
