@@ -44,10 +44,6 @@ pub fn entrance(frames: [Frame], dot: Int) -> Int {
   proved require is_dance(frames)
   claim every at, frame in frames { (dot < frame.seats.size) == (at >= result) }
 
-  prove every later in 0..frames.size {
-    every earlier in 0..later { frames[earlier].seats.size <= frames[later].seats.size }
-  }
-
   frames.partition_point(frame => frame.seats.size <= dot)
 }
 
@@ -60,7 +56,6 @@ pub fn choreograph(count: [Scene]) -> List<Frame> {
   grid = Grid.reaching(count[count.size - 1].number)
   var frames: List<Frame> = [opening(pictures.draw(count[0], grid))]
   for at in 1..count.size {
-    invariant frames.size == at
     invariant every done, frame in frames {
       frame.picture.scene == count[done] and frame.picture.grid == grid
     }

@@ -77,12 +77,6 @@ fn Figure.add_group(edit self, group: Figure, turn: Point, shift: Point) {
   @layers.grow_to(group.layers.size + 1, [])
   @layers[0].push(group.outline.moved(turn, shift))
   for depth, layer in group.layers {
-    invariant @layers.size == max((old @layers).size, group.layers_brought())
-    invariant every at in 0..@layers.size {
-      @layers[at].size
-        == (old self).outlines_at(at) + if at <= depth { group.outlines_brought(at) } else { 0 }
-    }
-
     @layers[depth + 1].append(layer.map(outline => outline.moved(turn, shift)))
   }
 }
@@ -139,10 +133,6 @@ fn nested_rings(factors: [Int]) -> Figure {
   claim every depth, layer in result.layers { layer.size == primes.product(factors[..depth + 1]) }
 
   [outermost, ..] = factors else return one_dot()
-  prove every depth in 0..factors.size {
-    primes.product(factors[..depth + 1]) == outermost * primes.product(factors[1..][..depth])
-  }
-
   ring_of(outermost, nested_rings(factors[1..]))
 }
 

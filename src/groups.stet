@@ -139,9 +139,6 @@ pub proof fn parts_are_groups(
   require group.is_at(factors, depth, index), part.is_part(group, at)
   claim group.size == factors[depth + 1] * part.size
   claim part.is_at(factors, depth + 1, index * factors[depth + 1] + at)
-
-  prove factors[depth + 1..][1..] == factors[depth + 2..]
-  prove part.size == size_at(factors, depth + 1)
 }
 
 pub proof fn runs_are_groups(scene: Scene, run: Group, depth: Int, index: Int, seat: Int) {

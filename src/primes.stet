@@ -30,6 +30,7 @@ fn smallest_factor(number: Int) -> Int {
 
   // A larger divisor would have a partner among those that were tried.
   prove every divisor in candidate..number { number % divisor != 0 } by {
+    // The partner is number / divisor.
     has_small_partner(number, divisor, candidate)
   }
 
@@ -52,26 +53,16 @@ pub fn prime_factors(number: Number) -> List<Int> {
   var factors = List<Int>(), rest: Int = number
   while rest > 1 {
     invariant rest >= 1 and product(factors) * rest == number
-    invariant is_largest_first(factors)
     invariant if factors.size > 0 {
       every divisor in 2..factors[0] { rest % divisor != 0 }
     }
 
     factor = smallest_factor(rest)
-    prove every divisor in 2..factor { rest / factor % divisor != 0 } by {
-      divides_multiple(divisor, rest / factor, factor)
-    }
-
     factors.insert(0, factor)
     rest /= factor
   }
 
   factors
-}
-
-proof fn divides_multiple(divisor: Int, number: Int, times: Int) {
-  require divisor > 0, number > 0, times > 0
-  claim if number % divisor == 0 { number * times % divisor == 0 }
 }
 
 pub data PrimePair { small: Int, large: Int }

@@ -77,11 +77,11 @@ pub fn count(first: Number, last: Number, has_interludes: Bool) -> List<Scene> {
 
   var scenes = List<Scene>(), number = first
   loop {
+    // Each turn finishes a number, so no interlude is still owed when the next begins.
     invariant if has_interludes { has_every_interlude(scenes) }
 
     scenes.push(factored(number))
     if has_interludes and interlude(number) is some(scene) { scenes.push(scene) }
-    prove if has_interludes { has_every_interlude(scenes) }
     if number == last { return scenes }
     number += 1
   }

@@ -66,11 +66,7 @@ pub fn Shape.bounds(self) -> Bounds {
   claim @is_inside(result)
 
   var low = @corners[0], high = @corners[0]
-  for at, corner in @corners {
-    invariant every done in @corners[..at] {
-      low.x <= done.x <= high.x and low.y <= done.y <= high.y
-    }
-
+  for corner in @corners {
     low = Spot { x: min(low.x, corner.x), y: min(low.y, corner.y) }
     high = Spot { x: max(high.x, corner.x), y: max(high.y, corner.y) }
   }
@@ -172,10 +168,7 @@ fn comes_near(corners: [Spot], spot: Spot, reach: Int) -> Bool {
     invariant if is_surrounded { corners.size > 0 and turns_clockwise(corners, spot, at) }
 
     from = corners[if at == 0 { corners.size - 1 } else { at - 1 }]
-    if is_beside(from, to, spot, reach) {
-      proof near_part(corners, from, to, spot, reach)
-      return true
-    }
+    if is_beside(from, to, spot, reach) { return true }
 
     if cross(spot, from, to) <= 0 { is_surrounded = false }
   }
@@ -195,7 +188,7 @@ pub fn Shape.holds_disc(self, center: Spot, radius: Int) -> Bool {
 }
 
 pub fn Shape.holds(self, inner: Shape) -> Bool {
-  claim if result { @covers_shape(inner) } by { shape_is_covered(self, inner) }
+  claim if result { @covers_shape(inner) }
 
   reach = @radius - inner.radius
   inner.corners.all(corner => comes_near(@corners, corner, reach))

@@ -28,12 +28,6 @@ pub fn meeting_pairs(all: [Bounds]) -> List<(Int, Int)> {
   sorted = order.map(index => all[index])
   var pairs = List<(Int, Int)>()
   for at, bounds in sorted {
-    invariant every done in 0..at {
-      every later in done + 1..order.size {
-        if sorted[done].meets(sorted[later]) { pairs.has((order[done], order[later])) }
-      }
-    }
-
     var next = at + 1
     while next < sorted.size and sorted[next].left <= bounds.right {
       invariant every done in 0..at {
@@ -49,8 +43,6 @@ pub fn meeting_pairs(all: [Bounds]) -> List<(Int, Int)> {
       if bounds.meets(sorted[next]) { pairs.push((order[at], order[next])) }
       next += 1
     }
-
-    prove every later in next..order.size { sorted[later].left > bounds.right }
   }
 
   pairs

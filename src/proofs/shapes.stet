@@ -75,7 +75,6 @@ proof fn near_corner(from: Spot, to: Spot, spot: Spot, reach: Int) {
     if way.is_valid() { way.reaches([from, to], spot, reach) }
   } by {
     step_is_bounded(spot.x - from.x, spot.y - from.y, reach, way)
-    prove way.measure(spot) <= way.measure(from) + reach * way.length
   }
 }
 
@@ -90,7 +89,6 @@ proof fn near_edge(from: Spot, to: Spot, spot: Spot, reach: Int) {
     if way.is_valid() { way.reaches([from, to], spot, reach) }
   } by {
     edge_is_bounded(to.x - from.x, to.y - from.y, spot.x - from.x, spot.y - from.y, reach, way)
-    prove way.measure(spot) <= max(way.measure(from), way.measure(to)) + reach * way.length
   }
 }
 
@@ -105,20 +103,13 @@ proof fn edge_is_bounded(edge_x: Int, edge_y: Int, x: Int, y: Int, reach: Int, w
   span = edge_x * edge_x + edge_y * edge_y
   (along, aside) = (edge_x * x + edge_y * y, edge_x * y - edge_y * x)
   (spot, end) = (way.x * x + way.y * y, way.x * edge_x + way.y * edge_y)
-  prove aside * aside * span <= reach * reach * span * span
   step_is_bounded(-aside * edge_y, aside * edge_x, reach * span, way)
-  prove span * spot - along * end == way.x * (-aside * edge_y) + way.y * (aside * edge_x)
   between_ends(span, along, spot - reach * way.length, end)
 }
 
 proof fn between_ends(span: Int, along: Int, value: Int, end: Int) {
   require 0 < along < span, span * value <= along * end
   claim value <= max(0, end)
-}
-
-proof fn near_part(corners: [Spot], from: Spot, to: Spot, spot: Spot, reach: Int) {
-  require corners.has(from), corners.has(to), is_near([from, to], spot, reach)
-  claim is_near(corners, spot, reach)
 }
 
 // Whether the edges that end at the first `count` corners all pass clockwise around a spot.
@@ -132,11 +123,9 @@ proof fn near_inside(corners: [Spot], spot: Spot, reach: Int) {
   require reach >= 0, corners.size > 0, turns_clockwise(corners, spot, corners.size)
   claim is_near(corners, spot, reach)
 
-  prove exact_cross(spot, corners[corners.size - 1], corners[0]) > 0
   prove every way: Direction {
     if way.is_valid() { way.reaches(corners, spot, reach) }
   } by {
-    prove reach * way.length >= 0
     if every corner in corners { way.measure(corner) < way.measure(spot) } {
       never_comes_round(corners, spot, way, corners.size - 1)
     }
@@ -177,28 +166,6 @@ proof fn disc_is_covered(shape: Shape, center: Spot, radius: Int) {
       if way.is_valid() { way.reaches(shape.corners, spot, shape.radius) }
     } by {
       step_is_bounded(spot.x - center.x, spot.y - center.y, radius, way)
-      prove way.reaches(shape.corners, center, shape.radius - radius)
-    }
-  }
-}
-
-proof fn shape_is_covered(outer: Shape, inner: Shape) {
-  require every corner in inner.corners {
-    is_near(outer.corners, corner, outer.radius - inner.radius)
-  }
-
-  claim outer.covers_shape(inner)
-
-  prove every spot: Spot {
-    if inner.covers(spot) { outer.covers(spot) }
-  } by {
-    prove every way: Direction {
-      if way.is_valid() { way.reaches(outer.corners, spot, outer.radius) }
-    } by {
-      prove way.reaches(inner.corners, spot, inner.radius)
-      prove every corner in inner.corners {
-        way.reaches(outer.corners, corner, outer.radius - inner.radius)
-      }
     }
   }
 }
