@@ -149,6 +149,9 @@ fn is_beside(from: Spot, to: Spot, spot: Spot, reach: Int) -> Bool {
   }
 
   (span, along, aside) = (dot(from, to, to), dot(from, to, spot), cross(from, to, spot))
+
+  // A far spot is ruled out first, since its `aside` could be too large to square.
+  if aside.abs() > i128(reach) * ((to.x - from.x).abs() + (to.y - from.y).abs()) { return false }
   if 0 < along < span and aside * aside <= limit * span {
     proof near_edge(from, to, spot, reach)
     return true

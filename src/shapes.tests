@@ -40,3 +40,10 @@ test "a disc holds a capsule until one end pokes out" {
   expect not disc.holds(shape([(0, 10), (30, 41)], 10))
   expect not disc.holds(shape([(0, 0)], 61))
 }
+
+test "the grid of a billion dots doesn't overflow the checks" {
+  (side, radius) = (70_000_000_000, 20_000_000)
+  square = shape([(side, side), (0, side), (0, 0), (side, 0)], radius)
+  expect square.holds_disc(Spot { x: side / 2, y: 0 }, radius)
+  expect has_gap(square, shape([(2 * side, side / 2)], radius))
+}
