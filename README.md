@@ -21,20 +21,36 @@ minute and 1 GB of memory.
 
 ## How sure it is
 **Proved**
-- The factors that a picture is built from are primes, and multiply to its number.
-- An interlude's two numbers are primes that add up to its number, and no such pair is closer.
-- The count goes from the first number to the last, and skips none.
-- Each picture is laid out with exactly as many dots as its number.
+- The factors that a picture is built from are primes, largest first, and multiply to its number.
+- An interlude's two numbers are primes that add up to its number, smaller first, and no such pair
+  is closer.
+- The count goes from FIRST to LAST, and skips none. With `--interludes`, every even number that two
+  primes add up to is followed by its interlude. Without it, none is.
+- Each picture is laid out with exactly as many dots as its number, and at each depth with as many
+  outlines as its factors call for.
+- A dot's color depends only on its outermost group, and the runs of dots that moves work with are
+  the same groups that get the outlines. All three are held to `group_of` in src/groups.stet.
+- All the pictures are measured on one grid, and each has as many dots as the last, or one more.
 
-**Checked on every run,** by checks that are proved to miss nothing. The program stops, and writes
-nothing, if one fails.
-- No two resting dots touch, and all are on the screen above the caption's strip. This is checked on
-  the rounded positions that go in the file.
+The proofs stop where the pictures, the pace and `--repeat` are handed to the SVG writer. They say
+nothing of the text that it writes.
+
+**Checked on every run,** on the rounded numbers that go in the file, by checks that are proved to
+miss nothing. The program stops, and writes nothing, if one fails.
+- No two resting dots touch, and all are on the screen above the caption's strip.
+- Each dot lies wholly inside its own group's outline at every depth, and each inner outline lies
+  inside one of the depth above.
+- Outlines of one depth don't overlap, and all are on the screen above the caption's strip.
 - After each move, every place in the picture has exactly one dot.
 
+In those proofs an outline is the grid's points that are within its radius of the convex polygon
+around its corners. The grid is at least ten times as fine as the picture's 1600 by 900 pixels.
+
 **Only tested**
-- That the rings and outlines nest as the factors say, and that the captions match.
-- That `--interludes` gives each even number above 2 its interlude.
-- That moves keep as many groups whole as there's room for.
-- Writing the SVG and its timing. test/playback.py plays the file, and counts, measures and groups
-  the dots of each resting picture from 1 to 130, and of a few larger ones.
+- That the layout passes those checks: every picture up to 1,000, and a few up to 200,006.
+- That the captions match, and that up to 337 groups all get different colors.
+- That moves keep as many groups whole as there's room for, and keep neighbors together on a ring.
+- Writing the SVG and its timing. test/playback.py plays the file for 1 to 130 and a few other
+  ranges, at several paces and with `--repeat`. It counts, measures and groups the dots through each
+  whole rest, reads their colors, follows each one through every move, and looks at what a viewer
+  that can't animate would show. It reads the file itself, and no test uses a browser.
