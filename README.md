@@ -28,9 +28,10 @@ minute and 1 GB of memory.
   primes add up to is followed by its interlude. Without it, none is.
 - Each picture is laid out with exactly as many dots as its number, and at each depth with as many
   outlines as its factors call for.
-- A dot's color depends only on its outermost group, and the runs of dots that moves work with are
-  the same groups that get the outlines. All three are held to `group_of` in src/groups.stet.
-- All the pictures are measured on one grid, and each has as many dots as the last, or one more.
+- A dot's color depends only on its outermost group, and the groups that src/groups.stet lists for
+  the moves are the ones that the factors give. Those and the outlines' check share one definition,
+  `group_of`. What a move does with the groups is only tested.
+- All the pictures share one grid, and each has as many dots as the one before, or one more.
 
 The proofs stop where the pictures, the pace and `--repeat` are handed to the SVG writer. They say
 nothing of the text that it writes.
