@@ -17,6 +17,9 @@ STAGE = SVG + "g[@id='dots']"
 # Times are in paces. The file rounds each to within this much.
 ROUNDING = 0.001
 
+# Places are rounded to whole units. That can move each end of two spokes by half a unit's diagonal.
+SPOKE_ROUNDING = 4 * math.hypot(0.5, 0.5)
+
 # A ring of up to this many dots has no two of one color.
 RAINBOW = 337
 
@@ -125,16 +128,28 @@ def outlined_groups(scene, dots, paper):
     return groups
 
 
-def check_nesting(members, factors, groups):
+def check_ring(parts, dots):
+    """The parts, each a set of dots, have to be evenly spaced around a circle."""
+    centers = [sum(dots[dot][0] for dot in part) / len(part) for part in parts]
+    hub = sum(centers) / len(centers)
+    spokes = sorted((center - hub for center in centers), key=cmath.phase)
+    for step, spoke in enumerate(spokes):
+        even = spokes[0] * cmath.rect(1, math.tau * step / len(spokes))
+        assert abs(spoke - even) <= SPOKE_ROUNDING, "a ring isn't round and even"
+
+
+def check_nesting(members, factors, groups, dots):
     if len(factors) <= 1:
         assert len(members) == math.prod(factors)
         assert not any(group < members for group in groups)
+        check_ring([{dot} for dot in members], dots)
         return
     inner = [group for group in groups if group < members]
     parts = [group for group in inner if not any(group < other for other in inner)]
     assert len(parts) == factors[0] and set().union(*parts) == members
+    check_ring(parts, dots)
     for part in parts:
-        check_nesting(part, factors[1:], inner)
+        check_nesting(part, factors[1:], inner, dots)
 
 
 def check_colors(colors, groups):
@@ -180,10 +195,12 @@ def check_picture(root, view, number, pair):
         assert caption.text == f"{number} = {pair[0]} + {pair[1]}" and description.text == "two primes"
         assert [len(group) for group in groups] == list(pair) and not groups[0] & groups[1]
         assert max(dots[dot][0].real for dot in groups[0]) < min(dots[dot][0].real for dot in groups[1])
+        for group in groups:
+            check_ring([{dot} for dot in group], dots)
         return Picture(dots, colors, groups)
 
     factors = factors_of(number)
-    check_nesting(set(dots), factors, groups)
+    check_nesting(set(dots), factors, groups, dots)
     assert description.text == description_of(factors)
     if len(factors) > 1:
         assert caption.text == f"{number} = " + " × ".join(map(str, factors))
