@@ -23,6 +23,10 @@ SPOKE_ROUNDING = 4 * math.hypot(0.5, 0.5)
 # A ring of up to this many dots has no two of one color.
 RAINBOW = 337
 
+# Upper bounds for DejaVu Sans, as fractions of the font size.
+WIDTHS = collections.defaultdict(lambda: 0.64, {" ": 0.36, "m": 0.98} | dict.fromkeys("w=+×", 0.84))
+DESCENT = 0.24
+
 # Dots go by their circle's position in the file. The groups include the whole of a product.
 Picture = collections.namedtuple("Picture", "dots colors groups")
 
@@ -161,6 +165,20 @@ def check_colors(colors, groups):
         assert len(alike) >= min(len(colors), RAINBOW)
 
 
+def check_captions_fit(root, lines):
+    """Each line has to be on the screen, and clear of the one above."""
+    _, _, width, height = numbers_in(root.get("viewBox"))
+    assert root.get("text-anchor") == "middle"
+    bottom = 0
+    for line in lines:
+        middle, baseline, size = (int(line.get(name)) for name in ("x", "y", "font-size"))
+        reach = size * sum(WIDTHS[character] for character in line.text) / 2
+        assert reach <= middle <= width - reach, "a caption runs off the side"
+        assert baseline - size >= bottom, "a caption's lines overlap"
+        bottom = baseline + DESCENT * size
+    assert bottom <= height, "a caption runs off the bottom"
+
+
 def check_picture(root, view, number, pair):
     [scene] = [each for each in root.findall(SCENES) if view(each, "opacity") != "0"]
     assert view(scene, "opacity") == "1"
@@ -182,6 +200,7 @@ def check_picture(root, view, number, pair):
     assert len(dots) == number
 
     caption, description = scene.findall(SVG + "text")
+    check_captions_fit(root, [caption, description])
     caption_top = (int(caption.get("y")) - int(caption.get("font-size"))) / scale
     discs = list(dots.values())
     for index, (center, radius) in enumerate(discs):
