@@ -5,6 +5,7 @@
 - What multiplication goes under a prime, or under 1? We write "13 is prime" and "1", since 1 × 13 would make 1 look like a prime factor.
 - What does "keep old groups together where possible" ask for? We take it as rule 5.
 - Do hundreds of groups still each need a color of their own? Up to 337 get one. Beyond that, first at 694 = 347 × 2, neighbors can round to the same shade. We leave that, since no eye could tell the next shade from it, and the outlines still part them.
+- How high may a count go? We set no limit and give no warning, though a huge range can use up the memory, a long one plays jerkily, and a large prime's dots are too small to see. REVIEWS.md has the figures.
 
 ## Rules that must always hold
 1. Every resting picture has exactly as many dots as its number.
