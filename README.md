@@ -17,7 +17,8 @@ new dot joins in dark ink.
 It exits with 2 for a mistake on the command line, and with 1 if it can't write the SVG. The range
 has no limit, but the file and the memory grow with all the dots of all the pictures. With
 interludes, 1 to 100 is 1.4 MB and 1 to 1,000 is 130 MB. 1 to 5,000 is 3.3 GB, and takes half a
-minute and 1 GB of memory.
+minute and 1 GB of memory. A screen gives out sooner: beyond a few hundred, a browser may play the
+count jerkily, and a prime's dots run together.
 
 ## How sure it is
 **Proved**
@@ -26,30 +27,28 @@ minute and 1 GB of memory.
   is closer.
 - The count goes from FIRST to LAST, and skips none. With `--interludes`, every even number that two
   primes add up to is followed by its interlude. Without it, none is.
-- Each picture is laid out with exactly as many dots as its number, and at each depth with as many
-  outlines as its factors call for.
-- A dot's color depends only on its outermost group, and the groups that src/groups.stet lists for
-  the moves are the ones that the factors give. Those and the outlines' check share one definition,
-  `group_of`. What a move does with the groups is only tested.
-- All the pictures share one grid, and each has as many dots as the one before, or one more.
+- Each picture has exactly as many dots as its number, and at each depth as many outlines as its
+  factors call for.
+- Places in the same outermost group are given the same color.
 
-The proofs stop where the pictures, the pace and `--repeat` are handed to the SVG writer. They say
-nothing of the text that it writes.
-
-**Checked on every run,** on the rounded numbers that go in the file, by checks that are proved to
-miss nothing. The program stops, and writes nothing, if one fails.
-- No two resting dots touch, and all are on the screen above the caption's strip.
+**Checked on every run,** after rounding, by checks that are proved to miss nothing. The program
+stops, and writes nothing, if one fails.
+- No two resting dots touch, and no two outlines of one depth overlap.
+- Every dot and outline is on the screen, above the space that's kept for the caption.
 - Each dot lies wholly inside its own group's outline at every depth, and each inner outline lies
   inside one of the depth above.
-- Outlines of one depth don't overlap, and all are on the screen above the caption's strip.
 - After each move, every place in the picture has exactly one dot.
 
-In those proofs an outline is the grid's points that are within its radius of the convex polygon
-around its corners. The grid is at least ten times as fine as the picture's 1600 by 900 pixels.
+Outlines are checked to a tenth of a pixel or finer, on a screen of 1600 by 900.
+
+The proofs and checks cover the pictures, the pace and `--repeat` as they're handed to the SVG
+writer. They say nothing of the file that it writes, including which color each circle gets.
 
 **Only tested**
 - That the layout passes those checks: every picture up to 1,000, and a few up to 200,006.
-- That the captions match, and that up to 337 groups all get different colors.
+- That rings are round and evenly spaced, and that pictures are sized to fill the screen.
+- That the captions match the pictures, and fit on the screen.
+- That up to 337 groups all get different colors.
 - That moves keep as many groups whole as there's room for, and keep neighbors together on a ring.
 - Writing the SVG and its timing. test/playback.py plays the file for 1 to 130 and a few other
   ranges, at several paces and with `--repeat`. It counts, measures and groups the dots through each
