@@ -1,5 +1,5 @@
 // These tests run the real main on a simulated machine.
-import server/scenarios { CommandResult, read_file, run_command }
+import server/scenarios { CommandResult, read_file, run_command, write_file }
 
 fn with_tool(steps: fn()) { scenarios.run(main, autostart: false, steps) }
 
@@ -51,5 +51,38 @@ test "a mistake on the command line is named, and nothing is drawn" (mistake: Mi
   with_tool(() => {
     CommandResult { exit_code, stdout, stderr } = run_command(mistake.arguments)
     expect exit_code == 2 and stdout == "" and stderr.contains(mistake.message)
+  })
+}
+
+const refusal = CommandResult {
+  exit_code: 2,
+  stderr: "dots: a count can have at most 1,000,000 dots, added up over all its pictures, so try smaller numbers or a shorter range (see --help)\n",
+}
+
+table TooBig        | arguments: Str {
+  one_dot_over      | "1000001"
+  by_its_interlude  | "500002 --interludes"
+  range             | "1 1414"
+  by_its_interludes | "1 1155 --interludes"
+  at_any_pace       | "1 1414 --pace 1ms --repeat"
+  held_key          | "1000000000"
+  long_range        | "1 100000"
+  longest_range     | "1 9223372036854775807"
+  longest_with_sums | "1 9223372036854775807 --interludes"
+  highest_range     | "9223372036854775806 9223372036854775807 --interludes"
+  slowest_to_factor | "9223372036854775783"
+}
+
+test "a count of over 1,000,000 dots is refused, and writes nothing" with scenarios {
+  arguments = each(TooBig.all).arguments
+  with_tool(() => {
+    expect run_command("{arguments} --out count.svg") == refusal
+    expect read_file("count.svg") is none
+
+    write_file("count.svg", "yesterday's lesson")
+    expect run_command("{arguments} --out count.svg") == refusal
+    expect read_file("count.svg") == "yesterday's lesson"
+
+    expect run_command(arguments) == refusal
   })
 }

@@ -23,3 +23,21 @@ for number in 177147 131072 200006; do
   "$PROGRAM" "$number" > count.svg
   expect_count "$number" '<circle'
 done
+
+# These are the largest counts of their kinds. The first two have exactly 1,000,000 dots.
+"$PROGRAM" 1000000 > count.svg
+expect_count 1000000 '<circle'
+"$PROGRAM" 500000 --interludes --repeat --pace 1h > count.svg
+expect_count 2 'class="scene"'
+"$PROGRAM" 1 1413 > count.svg
+expect_count 1413 'class="scene"'
+"$PROGRAM" 1 1154 --interludes > count.svg
+expect_count 1730 'class="scene"'
+
+# A refusal doesn't wait for the count to be worked out. The last of these is a prime that would
+# take many seconds to factor.
+for arguments in "1 100000" "1 9223372036854775807 --interludes" 9223372036854775783; do
+  status=0
+  timeout 3 "$PROGRAM" $arguments > count.svg || status=$?
+  [ "$status" = 2 ] || { echo "$arguments should be refused at once, but gave $status"; exit 1; }
+done
