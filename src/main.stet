@@ -2,6 +2,7 @@
 import cli
 import io
 import ./dance
+import ./pictures
 import ./primes { Number }
 import ./scenes
 import ./svg
@@ -31,7 +32,27 @@ claim before svg.write(frames, pace, repeats, _) {
   }
 }
 
+// No time or memory goes into listing or drawing a count that's too big.
+claim before scenes.count(first, last, has_interludes) {
+  scenes.total_dots(first, last, has_interludes) <= 1_000_000
+}
+
+claim before dance.choreograph(count) { count.sum(scene => scene.number) <= 1_000_000 }
+claim never uses pictures.draw except [dance.choreograph]
+
+spec fn Options.total_dots(self) -> Int {
+  scenes.total_dots(@first, @last else @first, @interludes)
+}
+
 fn main() -> u8 {
+  // A count is refused exactly when it's too big, and a refusal writes nothing.
+  claim every cli.read<Options>(_, _, _, _, _) returned options {
+    (result == 2) == (options.total_dots() > 1_000_000)
+  }
+
+  claim if result == 2 { io.save_or_print never called }
+  claim never uses files except [io.save_or_print]
+
   options = cli.read<Options>("dots") catch e { return cli.report(e) }
   count = scenes.count(options.first, options.last else options.first, options.interludes)
   frames = dance.choreograph(count)

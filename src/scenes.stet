@@ -52,11 +52,12 @@ pub spec fn follows(scene: Scene, previous: Scene) -> Bool {
   }
 }
 
-// Whether a scene is the product of an even number that two primes add up to.
+pub spec fn is_even_prime_sum(number: Int) -> Bool {
+  number % 2 == 0 and any part in 0..=number { primes.is_prime_sum(number, part) }
+}
+
 pub spec fn awaits_interlude(scene: Scene) -> Bool {
-  scene.grouping is :product(_)
-    and scene.number % 2 == 0
-    and any part in 0..=scene.number { primes.is_prime_sum(scene.number, part) }
+  scene.grouping is :product(_) and is_even_prime_sum(scene.number)
 }
 
 pub spec fn has_every_interlude(scenes: [Scene]) -> Bool {
@@ -65,11 +66,21 @@ pub spec fn has_every_interlude(scenes: [Scene]) -> Bool {
   }
 }
 
+// The dots that a range calls for, added up over all its pictures.
+pub spec fn total_dots(first: Int, last: Int, has_interludes: Bool) -> Int {
+  decreases max(last - first + 1, 0)
+
+  if last < first { return 0 }
+  interlude_dots = if has_interludes and is_even_prime_sum(last) { last } else { 0 }
+  total_dots(first, last - 1, has_interludes) + last + interlude_dots
+}
+
 pub fn count(first: Number, last: Number, has_interludes: Bool) -> List<Scene> {
   require first <= last
   claim result.size > 0 and result[0].number == first and result[0].grouping is :product(_)
   claim result[result.size - 1].number == last
   claim every at in 1..result.size { follows(result[at], result[at - 1]) }
+  claim result.sum(scene => scene.number) == total_dots(first, last, has_interludes)
 
   // No interlude is shown unasked, and none that was asked for is dropped.
   claim every scene in result { has_interludes or scene.grouping is :product(_) }
@@ -79,6 +90,7 @@ pub fn count(first: Number, last: Number, has_interludes: Bool) -> List<Scene> {
   loop {
     // Each turn finishes a number, so no interlude is still owed when the next begins.
     invariant if has_interludes { has_every_interlude(scenes) }
+    invariant scenes.sum(scene => scene.number) == total_dots(first, number - 1, has_interludes)
 
     scenes.push(factored(number))
     if has_interludes and interlude(number) is some(scene) { scenes.push(scene) }
