@@ -10,6 +10,7 @@ None.
 4. An interlude shows the two primes, closest together, that add up to its number.
 5. In a move, each new group takes in as many whole old groups as it has room for. That's what keeping old groups together means.
 6. The count skips no number, and no dot is lost on the way: each step up adds just one.
+7. A count is refused for its size exactly when its pictures, interludes included, hold more than 1,000,000 dots in all, and a refusal writes nothing.
 
 ## Other rules
 - The largest factor is the outermost ring, and the caption lists the factors from the outside in.
@@ -24,6 +25,7 @@ None.
 - A picture rests for half of the pace. Its caption and outlines fade as the dots leave, and the next ones appear once they've arrived.
 - The count ends on its last picture and stays there. With `--repeat`, it cuts straight back to the first.
 - A viewer that can't animate shows the first picture.
+- A refusal for size comes at once, for any numbers that the command can read. Its one line gives the limit, and suggests smaller numbers or a shorter range. Any other mistake on the command line is reported in its place.
 - If a resting picture's dots are less than one pixel wide, as the file draws them at 1600 by 900, the SVG is written all the same and the exit code is 0. One line on standard error, which begins "dots: warning:", names the first such number in plain digits.
 - A run that's refused, or can't write its SVG, gives only its error, and no warning.
 - A long count gets no warning that it may play jerkily.

@@ -14,11 +14,13 @@ Build it with `stet release -o out/dots`. Then:
 Dots keep their old group's color as they travel, so you can see the groups stay together, and each
 new dot joins in dark ink.
 
-It exits with 2 for a mistake on the command line, and with 1 if it can't write the SVG. The range
-has no limit, but the file and the memory grow with all the dots of all the pictures. With
-interludes, 1 to 100 is 1.4 MB and 1 to 1,000 is 130 MB. 1 to 5,000 is 3.3 GB, and takes half a
-minute and 1 GB of memory. A screen gives out sooner: beyond a few hundred, a browser may play the
-count jerkily, and a prime's dots run together.
+A count can have at most 1,000,000 dots, added up over all its pictures, interludes included. That's
+1 to 1,413, or 1 to 1,154 with interludes. A bigger one is refused at once. The file grows with the
+dots: with interludes, 1 to 100 is 1.4 MB and 1 to 1,000 is 130 MB. A screen gives out sooner: beyond
+a few hundred, a browser may play the count jerkily, and a prime's dots run together.
+
+It exits with 2 for a mistake on the command line, such as a count that's too big, and with 1 if it
+can't write the SVG.
 
 ## How sure it is
 **Proved**
@@ -30,6 +32,8 @@ count jerkily, and a prime's dots run together.
 - Each picture has exactly as many dots as its number, and at each depth as many outlines as its
   factors call for.
 - Places in the same outermost group are given the same color.
+- A count is refused for its size exactly when its pictures would hold more than 1,000,000 dots. A
+  refused count is never drawn, no SVG is printed, and no file is touched.
 
 **Checked on every run,** after rounding, by checks that are proved to miss nothing. The program
 stops, and writes nothing, if one fails.
@@ -45,9 +49,10 @@ The proofs and checks cover the pictures, the pace and `--repeat` as they're han
 writer. They say nothing of the file that it writes, including which color each circle gets.
 
 **Only tested**
-- That the layout passes those checks: every picture up to 1,000, and a few up to 200,006.
+- That the layout passes those checks: every picture up to 1,000, and a few up to 1,000,000.
 - That rings are round and evenly spaced, and that pictures are sized to fill the screen.
 - That the captions match the pictures, and fit on the screen.
+- That a refusal comes at once, and what it says.
 - That up to 337 groups all get different colors.
 - That moves keep as many groups whole as there's room for, and keep neighbors together on a ring.
 - Writing the SVG and its timing. test/playback.py plays the file for 1 to 130 and a few other

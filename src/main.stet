@@ -9,6 +9,7 @@ import ./svg
 import ./timeline { Pace }
 
 // Counts from FIRST to LAST with dots that regroup into prime factors.
+// A count can have at most 1,000,000 dots, added up over all its pictures.
 data Options {
   first: Number,
   last: Number?,     // where to stop, if not at FIRST
@@ -44,6 +45,15 @@ spec fn Options.total_dots(self) -> Int {
   scenes.total_dots(@first, @last else @first, @interludes)
 }
 
+fn refuse_size() -> u8 {
+  cli.report(
+    cli.invalid(
+      "dots",
+      "a count can have at most 1,000,000 dots, added up over all its pictures, so try smaller numbers or a shorter range",
+    )
+  )
+}
+
 fn main() -> u8 {
   // A count is refused exactly when it's too big, and a refusal writes nothing.
   claim every cli.read<Options>(_, _, _, _, _) returned options {
@@ -54,7 +64,10 @@ fn main() -> u8 {
   claim never uses files except [io.save_or_print]
 
   options = cli.read<Options>("dots") catch e { return cli.report(e) }
-  count = scenes.count(options.first, options.last else options.first, options.interludes)
+  last = options.last else options.first
+  if scenes.is_too_big(options.first, last, options.interludes) { return refuse_size() }
+
+  count = scenes.count(options.first, last, options.interludes)
   frames = dance.choreograph(count)
   io.save_or_print(
     options.out?.path(),

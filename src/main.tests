@@ -37,13 +37,16 @@ test "a file that can't be saved is reported" with scenarios {
   })
 }
 
-table Mistake  | arguments: Str  | message: Str {
-  no_range     | ""              | "FIRST"
-  zero         | "0 5"           | "FIRST"
-  negative     | "-3 5"          | "FIRST"
-  not_a_number | "1 ten"         | "LAST"
-  downward     | "9 3"           | "LAST is below FIRST"
-  no_time      | "1 5 --pace 0s" | "more than 0s"
+table Mistake  | arguments: Str        | message: Str {
+  no_range     | ""                    | "FIRST"
+  zero         | "0 5"                 | "FIRST"
+  negative     | "-3 5"                | "FIRST"
+  not_a_number | "1 ten"               | "LAST"
+  downward     | "9 3"                 | "LAST is below FIRST"
+  no_time      | "1 5 --pace 0s"       | "more than 0s"
+  big_downward | "2000000 3"           | "LAST is below FIRST"
+  big_no_time  | "2000000 --pace 0s"   | "more than 0s"
+  unreadable   | "9223372036854775808" | "FIRST is out of range"
 }
 
 test "a mistake on the command line is named, and nothing is drawn" (mistake: Mistake)
@@ -84,5 +87,11 @@ test "a count of over 1,000,000 dots is refused, and writes nothing" with scenar
     expect read_file("count.svg") == "yesterday's lesson"
 
     expect run_command(arguments) == refusal
+  })
+}
+
+test "--help gives the limit" with scenarios {
+  with_tool(() => {
+    expect run_command("--help").stdout.contains("at most 1,000,000 dots")
   })
 }

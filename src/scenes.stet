@@ -1,6 +1,9 @@
 // What the count shows, in order, and the words that go with each picture.
 import ./primes { Number, PrimePair }
 
+// The most dots that a count may have, added up over all its pictures.
+pub const max_dots = 1_000_000
+
 pub type Grouping =
   | product(List<Int>)  // nested rings, with the outermost factor first
   | sum(PrimePair)      // an interlude of two rings
@@ -73,6 +76,32 @@ pub spec fn total_dots(first: Int, last: Int, has_interludes: Bool) -> Int {
   if last < first { return 0 }
   interlude_dots = if has_interludes and is_even_prime_sum(last) { last } else { 0 }
   total_dots(first, last - 1, has_interludes) + last + interlude_dots
+}
+
+proof fn longer_has_more(first: Int, middle: Int, last: Int, has_interludes: Bool) {
+  require 1 <= first <= middle <= last
+  claim total_dots(first, middle, has_interludes) <= total_dots(first, last, has_interludes)
+  decreases last - middle
+
+  if middle < last { longer_has_more(first, middle, last - 1, has_interludes) }
+}
+
+// This is quick for any range, since it stops at the limit, and doesn't look for the interlude of a
+// number that's already too big.
+pub fn is_too_big(first: Number, last: Number, has_interludes: Bool) -> Bool {
+  claim result == (total_dots(first, last, has_interludes) > max_dots)
+
+  var room = max_dots
+  for number in first..=last {
+    invariant room >= 0 and room == max_dots - total_dots(first, number - 1, has_interludes)
+
+    proof longer_has_more(first, number, last, has_interludes)
+    if number > room { return true }
+    room -= if has_interludes and interlude(number) is not none { 2 * number } else { number }
+    if room < 0 { return true }
+  }
+
+  false
 }
 
 pub fn count(first: Number, last: Number, has_interludes: Bool) -> List<Scene> {

@@ -20,3 +20,18 @@ expect factored(7).description() == "one ring of 7"
 expect factored(12).description() == "3 groups of 2 pairs"
 expect factored(15).description() == "5 rings of 3"
 expect factored(90).description() == "5 groups of 3 groups of 3 pairs"
+
+test is_too_big {
+  1_000_000, 1_000_000, false => false
+  1_000_001, 1_000_001, false => true
+  500_000, 500_000, true      => false
+  500_002, 500_002, true      => true
+  999_999, 999_999, true      => false
+  499_999, 500_000, false     => false
+  500_000, 500_001, false     => true
+  199_998, 200_002, false     => false  // This range has exactly 1,000,000 dots.
+  1, 1413, false              => false
+  1, 1414, false              => true
+  1, 1154, true               => false
+  1, 1155, true               => true
+}
