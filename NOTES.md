@@ -26,7 +26,7 @@ None.
 - The count ends on its last picture and stays there. With `--repeat`, it cuts straight back to the first.
 - A viewer that can't animate shows the first picture.
 - A refusal for size comes at once, for any numbers that the command can read. Its one line gives the limit, and suggests smaller numbers or a shorter range. Any other mistake on the command line is reported in its place.
-- If a resting picture's dots are less than one pixel wide, as the file draws them at 1600 by 900, the SVG is written all the same and the exit code is 0. One line on standard error, which begins "dots: warning:", names the first such number in plain digits.
+- If a resting picture's dots are less than one pixel wide, as the file draws them at 1600 by 900, the SVG is written all the same and the exit code is 0. One line on standard error, which begins "dots: warning:", names the first such number in plain digits. An interlude counts as a picture of its number, so 4096 gets the warning only with `--interludes`.
 - A run that's refused, or can't write its SVG, gives only its error, and no warning.
 - A long count gets no warning that it may play jerkily.
 - Ctrl-C during a save may leave a hidden partial file beside the `--out` file.

@@ -19,6 +19,10 @@ A count can have at most 1,000,000 dots, added up over all its pictures, interlu
 dots: with interludes, 1 to 100 is 1.4 MB and 1 to 1,000 is 130 MB. A screen gives out sooner: beyond
 a few hundred, a browser may play the count jerkily, and a prime's dots run together.
 
+If a picture's dots are less than one pixel wide at 1600 by 900, `dots` still writes the SVG, and warns
+on standard error that they're too small to see, naming the first such number. It goes by the size of
+the dots: the prime 1861 is the first to get the warning, while 10000 gets none.
+
 It exits with 2 for a mistake on the command line, such as a count that's too big, and with 1 if it
 can't write the SVG.
 
@@ -34,6 +38,7 @@ can't write the SVG.
 - Places in the same outermost group are given the same color.
 - A count is refused for its size exactly when its pictures would hold more than 1,000,000 dots. A
   refused count is never drawn, no SVG is printed, and no file is touched.
+- A run warns of tiny dots once at most, and only after its SVG has been written.
 
 **Checked on every run,** after rounding, by checks that are proved to miss nothing. The program
 stops, and writes nothing, if one fails.
@@ -53,6 +58,7 @@ writer. They say nothing of the file that it writes, including which color each 
 - That rings are round and evenly spaced, and that pictures are sized to fill the screen.
 - That the captions match the pictures, and fit on the screen.
 - That a refusal comes at once, and what it says.
+- That the warning comes just when the file has dots under a pixel wide, and names the first number.
 - That up to 337 groups all get different colors.
 - That moves keep as many groups whole as there's room for, and keep neighbors together on a ring.
 - Writing the SVG and its timing. test/playback.py plays the file for 1 to 130 and a few other

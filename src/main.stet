@@ -54,6 +54,10 @@ fn refuse_size() -> u8 {
   )
 }
 
+fn warn_of_tiny_dots(number: Number) {
+  io.print_error("dots: warning: the dots of {number} are too small to see, at under a pixel wide")
+}
+
 fn main() -> u8 {
   // A count is refused exactly when it's too big, and a refusal writes nothing.
   claim every cli.read<Options>(_, _, _, _, _) returned options {
@@ -62,6 +66,10 @@ fn main() -> u8 {
 
   claim if result == 2 { io.save_or_print never called }
   claim never uses files except [io.save_or_print]
+
+  // A run warns once at most, and not unless its SVG has been written.
+  claim warn_of_tiny_dots.calls.size <= 1
+  claim before warn_of_tiny_dots(_) { io.save_or_print returned _ }
 
   options = cli.read<Options>("dots") catch e { return cli.report(e) }
   last = options.last else options.first
@@ -74,6 +82,10 @@ fn main() -> u8 {
     add => svg.write(frames, options.pace, options.repeat, add),
   ) catch e {
     return io.report(1, "dots: {e}")
+  }
+
+  if frames.first_where(frame => frame.picture.has_tiny_dots()) is some(tiny) {
+    warn_of_tiny_dots(tiny.picture.scene.number)
   }
 
   0

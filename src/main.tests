@@ -95,3 +95,37 @@ test "--help gives the limit" with scenarios {
     expect run_command("--help").stdout.contains("at most 1,000,000 dots")
   })
 }
+
+fn warning(number: Int) -> Text {
+  "dots: warning: the dots of {number} are too small to see, at under a pixel wide\n"
+}
+
+table DotSize      | arguments: Str                    | first_tiny: Int? {
+  exactly_a_pixel  | "1847"                            | none
+  under_a_pixel    | "1861"                            | 1861
+  high_but_nested  | "10000"                           | none
+  looks_blank      | "10007"                           | 10007
+  two_tiny_primes  | "1858 1868"                       | 1861
+  among_interludes | "1858 1862 --interludes --repeat" | 1861
+}
+
+test "one warning names the first number whose dots are under a pixel wide" with scenarios {
+  size = each(DotSize.all)
+  with_tool(() => {
+    stderr = size.first_tiny.map(number => warning(number)) else ""
+    expect run_command("{size.arguments} --out count.svg") == CommandResult { stderr }
+
+    saved = read_file("count.svg") else panic("nothing was saved")
+    expect saved.ends_with("</svg>\n")
+    expect run_command(size.arguments) == CommandResult { stdout: saved, stderr }
+  })
+}
+
+test "a run that can't save its SVG gives no warning" with scenarios {
+  with_tool(() => {
+    expect run_command("1861 -o nowhere/count.svg") == CommandResult {
+      exit_code: 1,
+      stderr: "dots: \"nowhere/count.svg\": no such file or folder\n",
+    }
+  })
+}

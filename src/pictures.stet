@@ -55,6 +55,9 @@ pub type Picture {
     every shape in layer { stays_on_stage(shape, @grid) }
   }
 
+// Whether the dots are less than one pixel wide.
+pub fn Picture.has_tiny_dots(self) -> Bool { 2 * @radius < @grid.units_per_pixel }
+
 pub spec fn are_apart(a: Spot, b: Spot, radius: Int) -> Bool {
   (a.x - b.x) * (a.x - b.x) + (a.y - b.y) * (a.y - b.y) > 4 * radius * radius
 }

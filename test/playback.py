@@ -303,6 +303,23 @@ def check_count(first, last, interludes, pace=None, repeat=False):
         previous = picture
 
 
+def check_warning(*arguments):
+    """A run warns just when its file has dots under a pixel wide. Returns the number that it names."""
+    run = subprocess.run([os.environ["PROGRAM"], *map(str, arguments)], capture_output=True, check=True)
+    root = ElementTree.fromstring(run.stdout)
+    scenes, stage = root.findall(SCENES), root.find(STAGE)
+    units_per_pixel = round(1 / float(re.fullmatch(r"scale\((.*)\)", stage.get("transform"))[1]))
+    for index, scene in enumerate(scenes):
+        radius = int(steady(index, index + 0.5, len(scenes) - 0.5)(stage[0], "r"))
+        if 2 * radius < units_per_pixel:
+            number = numbers_in(scene.find(SVG + "text").text)[0]
+            [line] = run.stderr.decode().splitlines()
+            assert line.startswith("dots: warning:") and numbers_in(line) == [number]
+            return number
+    assert not run.stderr
+    return None
+
+
 check_count(1, 130, interludes=True)
 check_count(10, 30, interludes=False)
 check_count(509, 513, interludes=True)
@@ -310,3 +327,9 @@ check_count(729, 729, interludes=False)
 check_count(12, 40, interludes=True, pace=2.5, repeat=True)
 check_count(97, 100, interludes=False, pace=0.25)
 check_count(4, 4, interludes=True, pace=600, repeat=True)
+
+assert [number for number in range(1800, 1870) if check_warning(number)] == [1861, 1867]
+assert check_warning(1840, 1880) == 1861
+assert check_warning(4096) is None
+assert check_warning(4096, "--interludes") == 4096
+assert check_warning(2 * 1861) == 2 * 1861
