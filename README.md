@@ -36,8 +36,8 @@ can't write the SVG.
 - Each picture has exactly as many dots as its number, and at each depth as many outlines as its
   factors call for.
 - Places in the same outermost group are given the same color.
-- A count is refused for its size exactly when its pictures would hold more than 1,000,000 dots. A
-  refused count is never drawn, no SVG is printed, and no file is touched.
+- Once the command line has been read, a count is refused exactly when its pictures would hold more
+  than 1,000,000 dots. A refused count is never drawn, no SVG is printed, and no file is touched.
 - A run warns of tiny dots once at most, and only after its SVG has been written.
 
 **Checked on every run,** after rounding, by checks that are proved to miss nothing. The program

@@ -66,6 +66,7 @@ fn main() -> u8 {
 
   claim if result == 2 { io.save_or_print never called }
   claim never uses files except [io.save_or_print]
+  claim never uses Stdout except [io.save_or_print, cli.read, cli.report]  // cli prints --help.
 
   // A run warns once at most, and not unless its SVG has been written.
   claim warn_of_tiny_dots.calls.size <= 1
