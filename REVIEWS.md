@@ -19,6 +19,8 @@ No bug found.
   short of the circles in the file, so README.md now says less about it.
 
 ### For the owner to decide
+The owner has since settled all five, and NOTES.md has the rules.
+
 1. **Should a huge range be refused?** It has no limit, as README.md says, so a slip of the finger
    gets no message. `dots 1000000000` took 3 GB of memory in 4 seconds, and `dots 1 100000` was still
    silent after 30. Both were stopped by hand. A limit would prevent that, but the spec gives none.
