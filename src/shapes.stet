@@ -168,6 +168,7 @@ fn comes_near(corners: [Spot], spot: Spot, reach: Int) -> Bool {
 
   var is_surrounded = corners.size > 0
   for at, to in corners {
+    // A spot is inside if every edge goes clockwise around it.
     invariant if is_surrounded { corners.size > 0 and turns_clockwise(corners, spot, at) }
 
     from = corners[if at == 0 { corners.size - 1 } else { at - 1 }]
