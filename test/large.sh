@@ -34,6 +34,12 @@ expect_count 1413 'class="scene"'
 "$PROGRAM" 1 1154 --interludes > count.svg
 expect_count 1730 'class="scene"'
 
+# The largest prime that's allowed has no interlude to take it over the limit.
+"$PROGRAM" 999983 --interludes --repeat --out count.svg > printed.txt 2> warning.txt
+expect_count 999983 '<circle'
+[ ! -s printed.txt ]
+grep '^dots: warning: .* 999983 ' warning.txt
+
 # A refusal doesn't wait for the count to be worked out. The last of these is a prime that would
 # take many seconds to factor.
 for arguments in "1 100000" "1 9223372036854775807 --interludes" 9223372036854775783; do
