@@ -163,3 +163,21 @@ pub fn Group.arcs(self, size: Int) -> List<Group> {
     Group { first: @first + index * size, size: min(size, @size - index * size) }
   })
 }
+
+// Returns what's left of some groups without the seats from `end` on: the largest groups that are
+// still whole, and an arc of any ring that's cut.
+pub fn cut_off(members: [Group], end: Int) -> List<Group> {
+  var left = List<Group>()
+  for group in members {
+    room = end - group.first
+    if room >= group.size {
+      left.push(group)
+    } else if room > 0 and group.is_ring() {
+      left.push(Group { first: group.first, size: room })
+    } else if room > 0 {
+      left.append(cut_off(group.parts(), end))
+    }
+  }
+
+  left
+}

@@ -6,3 +6,8 @@ test "twelve is three groups of two pairs" {
 
 expect Group { first: 10, size: 5 }.arcs(3)
   == [Group { first: 10, size: 3 }, Group { first: 13, size: 2 }]
+
+test "seven of twelve's seats are a group of four, a pair and half a pair" {
+  left = cut_off(outermost(scenes.factored(12)), 7)
+  expect left.map(group => (group.first, group.size)) == [(0, 4), (4, 2), (6, 1)]
+}

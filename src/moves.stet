@@ -30,13 +30,14 @@ fn has_each_once(seats: [Int]) -> Bool {
 }
 
 // Returns each dot's seat, which is its position in the new picture's list. The old picture's dots
-// come first, in their order, and then any that are new.
+// come first, in their order, and then any that are new. If there are too many, the last ones get
+// no seat, and leave. That breaks one old group of each depth at most.
 pub fn regroup(from: Picture, to: Picture) -> List<Int> {
-  require from.dots.size <= to.dots.size
   claim result.size == to.dots.size and is_shuffle(result)
 
-  var move = Move { starts: points(from), goals: points(to), seats: List.filled(from.dots.size, 0) }
-  move.fill(groups.outermost(to.scene), groups.outermost(from.scene))
+  staying = min(from.dots.size, to.dots.size)
+  var move = Move { starts: points(from), goals: points(to), seats: List.filled(staying, 0) }
+  move.fill(groups.outermost(to.scene), groups.cut_off(groups.outermost(from.scene), staying))
 
   seats = move.seats + move.vacant
   if seats.size != to.dots.size or not has_each_once(seats) {

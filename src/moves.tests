@@ -19,7 +19,7 @@ fn all_groups(scene: Scene) -> List<(Int, Int)> {
 }
 
 fn seats_between(from: Scene, to: Scene) -> List<Int> {
-  grid = Grid.reaching(to.number)
+  grid = Grid.reaching(max(from.number, to.number))
   regroup(pictures.draw(from, grid), pictures.draw(to, grid))
 }
 
@@ -76,6 +76,80 @@ test "an interlude's rings stay whole if the next number has a group with room" 
       }
     }
   }
+}
+
+// Returns the groups of each depth, from the outside in. A product's whole picture comes first.
+fn groups_by_depth(scene: Scene) -> List<List<(Int, Int)>> {
+  found = all_groups(scene)
+  if scene.grouping is :sum(_) { return [found] }
+  found.chunks_by(group => group.1).map(depth => copy depth)
+}
+
+// The most groups that fit whole in these rooms. Taking the smallest first is best, since the
+// groups of one depth are all of one size, or else there are just two.
+fn most_that_fit(sizes: [Int], take rooms: List<Int>) -> Int {
+  var fitted = 0
+  for size in sizes.sorted() {
+    at = rooms.find_where(room => room >= size) else break
+    rooms[at] -= size
+    fitted += 1
+  }
+
+  fitted
+}
+
+fn lands_in(taken: [Int], host: (Int, Int)) -> Bool {
+  taken.all(seat => host.0 <= seat < host.0 + host.1)
+}
+
+// Checks any move against the rule that old groups stay together, from the outside in.
+fn check_outside_in(from: Scene, to: Scene) {
+  seats = seats_between(from, to)
+  screen: List<List<(Int, Int)>> = [[(0, to.number)]]
+  nesting = screen + groups_by_depth(to)
+  for alike in groups_by_depth(from) {
+    whole = alike
+      .filter(((first, size)) => first + size <= seats.size)
+      .map(((first, size)) => copy seats[first..first + size])
+    expect whole.size == most_that_fit(alike.map(group => group.1), [to.number])
+
+    for depth in 1..nesting.size {
+      for host in nesting[depth - 1] {
+        landed = whole.filter(taken => lands_in(taken, host))
+        parts = nesting[depth].filter(part => lands_in([part.0], host))
+        expect landed.count(taken => parts.any(part => lands_in(taken, part)))
+          == most_that_fit(landed.map(taken => taken.size), parts.map(part => part.1))
+      }
+    }
+  }
+}
+
+// Checks the move between two products, and the move from the first one's interlude.
+fn check_jump(from: primes.Number, to: primes.Number) {
+  check_outside_in(scenes.factored(from), scenes.factored(to))
+  if scenes.interlude(from) is some(rings) { check_outside_in(rings, scenes.factored(to)) }
+}
+
+test "old groups stay together from the outside in, between any two numbers up to 64" {
+  set_time_limit(120s)
+  for from in 1..=64 {
+    for to in 1..=64 { check_jump(from, to) }
+  }
+}
+
+test "and they do in jumps picked from higher numbers" (from: Higher, to: Higher) {
+  set_time_limit(120s)
+  check_jump(from, to)
+}
+
+test "from 4 to 8 the old four becomes one half of the eight" {
+  four = seats_between(scenes.factored(4), scenes.factored(8))[..4]
+  expect lands_in(four, (0, 4)) or lands_in(four, (4, 4))
+}
+
+test "from 12 to 8 two groups of four become the halves, and the third leaves" {
+  halves = seats_between(scenes.factored(12), scenes.factored(8)).map(seat => seat / 4)
+  expect halves == [0, 0, 0, 0, 1, 1, 1, 1]
 }
 
 test "a group that joins a ring sits side by side on it" {
