@@ -18,7 +18,7 @@ const largest_radius = 70
 // Positions are whole numbers of units. A count that goes higher needs more units to a pixel.
 pub data Grid { units_per_pixel: Int }
 
-pub fn Grid.reaching(last: Number) -> Grid { Grid { units_per_pixel: 10 + last / 10 } }
+pub fn Grid.reaching(highest: Number) -> Grid { Grid { units_per_pixel: 10 + highest / 10 } }
 
 fn Grid.stage(self) -> Bounds {
   Bounds {

@@ -1,7 +1,7 @@
 // Writes the dance as an SVG file. It holds only numbers and this program's own words, so nothing
 // needs escaping, and it's passed on in pieces because a long count is large.
 import io
-import ./dance { Frame }
+import ./dance { Dot, Frame }
 import ./palette
 import ./pictures { Picture, screen_height, screen_width, stage_height }
 import ./shapes { Shape }
@@ -28,9 +28,11 @@ pub fn write(frames: [Frame], pace: Pace, repeats: Bool, add: fn([u8]) fails io.
     """)
   for scene, frame in frames { add(backdrop(frame.picture, scene, timing)) }
 
-  closing = frames[frames.size - 1].picture
-  add("<g id=\"dots\" {grid_transform(closing)}>\n")
-  for dot in 0..closing.dots.size { add(circle(frames, dot, timing)) }
+  add("<g id=\"dots\" {grid_transform(frames[0].picture)}>\n")
+  for scene in 0..frames.size {
+    for dot in dance.joining(frames, scene) { add(circle(frames, dot, timing)) }
+  }
+
   add("</g>\n</svg>\n")
 }
 
@@ -85,32 +87,36 @@ fn polygon(shape: Shape) -> Text {
 // How a dot looks at rest, as the values of its attributes.
 type Pose { position: Text, radius: Text, color: Text }
 
-fn pose(frame: Frame, dot: Int) -> Pose {
-  spot = frame.spot(dot)
+fn pose(picture: Picture, seat: Int) -> Pose {
+  spot = picture.dots[seat]
   Pose {
     position: "{spot.x} {spot.y}",
-    radius: "{frame.picture.radius}",
-    color: palette.dot(frame.picture.scene, frame.seats[dot]),
+    radius: "{picture.radius}",
+    color: palette.dot(picture.scene, seat),
   }
 }
 
 // Draws one dot for the whole count. It travels in its old group's color, so that the group can be
-// seen to stay together. A dot that joins later grows from nothing in its seat, in dark ink.
-fn circle(frames: [Frame], dot: Int, timing: Timeline) -> Text {
-  proved require dance.is_dance(frames)
+// seen to stay together. A dot that joins later grows from nothing in its seat, in dark ink, and
+// one that leaves shrinks to nothing where it sat.
+fn circle(frames: [Frame], dot: Dot, timing: Timeline) -> Text {
+  proved require dance.is_cast(frames, dot)
 
-  joins = dance.entrance(frames, dot)
-  first = pose(frames[joins], dot)
-  start = if joins == 0 { first } else { Pose { ..first, radius: "0", color: palette.ink } }
+  route = dance.route(frames, dot)
+  leaves = dot.joins + route.size
+  first = pose(frames[dot.joins].picture, route[0])
+  start = if dot.joins == 0 { first } else { Pose { ..first, radius: "0", color: palette.ink } }
 
   var position = Track("transform", start.position)
   var radius = Track("r", start.radius), color = Track("fill", start.color)
-  for scene in max(joins, 1)..frames.size {
-    next = pose(frames[scene], dot)
+  for scene in max(dot.joins, 1)..leaves {
+    next = pose(frames[scene].picture, route[scene - dot.joins])
     position.change(departure(scene - 1), arrival(scene), next.position)
     radius.change(departure(scene - 1), arrival(scene), next.radius)
     color.change(arrival(scene), rest(scene), next.color)
   }
+
+  if leaves < frames.size { radius.change(departure(leaves - 1), arrival(leaves), "0") }
 
   animations = timing.animation(position) + timing.animation(radius) + timing.animation(color)
   """
