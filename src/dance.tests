@@ -1,7 +1,8 @@
+import ./choices
 import ./primes { Number }
 
 test "each dot goes where the move from its last seat leads" {
-  frames = choreograph(scenes.count(5, 30, true))
+  frames = choreograph(scenes.count(choices.range(5, 30), true))
   for at in 1..frames.size {
     next_seats = moves.regroup(frames[at - 1].picture, frames[at].picture)
     for joins in 0..at {
@@ -28,7 +29,7 @@ test "as many dots join or leave as the numbers differ by" {
 }
 
 test "dots make short trips, on average under a quarter of the stage's height" {
-  frames = choreograph(scenes.count(10, 100, false))
+  frames = choreograph(scenes.count(choices.range(10, 100), false))
   var total = 0.0, trips = 0
   for at in 1..frames.size {
     for seat, from in frames[at - 1].picture.dots {

@@ -1,6 +1,7 @@
 // The command line.
 import cli
 import io
+import ./choices { Choice }
 import ./dance
 import ./pictures
 import ./primes { Number }
@@ -8,42 +9,46 @@ import ./scenes
 import ./svg
 import ./timeline { Pace }
 
-// Counts from FIRST to LAST with dots that regroup into prime factors.
+// Counts from FIRST up or down to LAST with dots that regroup into prime factors.
 // A count can have at most 1,000,000 dots, added up over all its pictures.
 data Options {
   first: Number,
   last: Number?,     // where to stop, if not at FIRST
+  step: Number?,     // go in steps of N, without passing LAST
   interludes: Bool,  // also split each even number into two prime rings
   pace: Pace = 4s,   // the time from one picture to the next
   repeat: Bool,      // start again after the last picture
   out: cli.File?,    // save the SVG here, instead of printing it
-} where (last else first) >= first, "LAST is below FIRST, but the count goes upward"
+} where step is none or last is not none, "--by needs a LAST to count toward"
 
 Options is cli.Cli {
-  first as "FIRST", last as "LAST", interludes as "-i --interludes", out as "-o --out"
+  first as "FIRST",
+  last as "LAST",
+  step as "--by N",
+  interludes as "-i --interludes",
+  out as "-o --out"
 }
+
+fn Options.choice(self) -> Choice { choices.range(@first, @last else @first, @step else 1) }
 
 // What's written is the count that the command line asked for.
 claim before svg.write(frames, pace, repeats, _) {
   any cli.read<Options>(_, _, _, _, _) returned options {
-    frames.map(frame => frame.picture.scene)
-        == scenes.count(options.first, options.last else options.first, options.interludes)
+    frames.map(frame => frame.picture.scene) == scenes.count(options.choice(), options.interludes)
       and pace == options.pace
       and repeats == options.repeat
   }
 }
 
 // No time or memory goes into listing or drawing a count that's too big.
-claim before scenes.count(first, last, has_interludes) {
-  scenes.total_dots(first, last, has_interludes) <= 1_000_000
+claim before scenes.count(choice, has_interludes) {
+  scenes.total_dots(choice, has_interludes) <= 1_000_000
 }
 
 claim before dance.choreograph(count) { count.sum(scene => scene.number) <= 1_000_000 }
 claim never uses pictures.draw except [dance.choreograph]
 
-spec fn Options.total_dots(self) -> Int {
-  scenes.total_dots(@first, @last else @first, @interludes)
-}
+spec fn Options.total_dots(self) -> Int { scenes.total_dots(@choice(), @interludes) }
 
 fn refuse_size() -> u8 {
   cli.report(
@@ -73,10 +78,10 @@ fn main() -> u8 {
   claim before warn_of_tiny_dots(_) { io.save_or_print returned _ }
 
   options = cli.read<Options>("dots") catch e { return cli.report(e) }
-  last = options.last else options.first
-  if scenes.is_too_big(options.first, last, options.interludes) { return refuse_size() }
+  choice = options.choice()
+  if scenes.is_too_big(choice, options.interludes) { return refuse_size() }
 
-  count = scenes.count(options.first, last, options.interludes)
+  count = scenes.count(choice, options.interludes)
   frames = dance.choreograph(count)
   io.save_or_print(
     options.out?.path(),

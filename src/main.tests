@@ -21,6 +21,45 @@ test "one picture is still, and a range plays once unless it's told to repeat" w
   })
 }
 
+// Returns the number at the start of each picture's caption.
+fn numbers_shown(svg: Str) -> List<Int> {
+  captions = svg.lines().filter(line => line.contains(`y="810"`))
+  captions.filter_map(line => {
+    caption = try line.trim_suffix("</text>").cut_last('>').1
+    caption.cut(' ').0.to_int()
+  })
+}
+
+table Lesson     | arguments: Str      | numbers: List<Int> {
+  short_of_last  | "1 10 --by 4"       | [1, 5, 9]
+  downward       | "9 3"               | [9, 8, 7, 6, 5, 4, 3]
+  down_in_steps  | "20 1 --by 5"       | [20, 15, 10, 5]
+  down_with_sums | "8 1 --by 2 -i"     | [8, 8, 6, 6, 4, 4, 2]
+  hundreds       | "100 2000 --by 100" | List.filled_by(20, at => 100 * (at + 1))
+}
+
+test "exactly the numbers asked for are shown, in their order" with scenarios {
+  lesson = each(Lesson.all)
+  with_tool(() => {
+    expect run_command("{lesson.arguments} --out lesson.svg") == CommandResult {}
+    expect read_file("lesson.svg").map(saved => numbers_shown(saved)) == lesson.numbers
+  })
+}
+
+table Synonym      | arguments: Str                                   | plain: Str {
+  by_ones          | "3 9 --by 1 -i"                                  | "3 9 -i"
+  last_not_reached | "1 59 --by 30"                                   | "1 31 --by 30"
+  longest_step     | "5 9223372036854775807 --by 9223372036854775807" | "5"
+}
+
+test "the same numbers give the same SVG, however they were asked for" with scenarios {
+  synonym = each(Synonym.all)
+  with_tool(() => {
+    stdout = run_command(synonym.plain).stdout
+    expect run_command(synonym.arguments) == CommandResult { stdout }
+  })
+}
+
 test "--out saves what would have been printed" with scenarios {
   with_tool(() => {
     expect run_command("1 9 -i --out count.svg") == CommandResult {}
@@ -42,11 +81,15 @@ table Mistake  | arguments: Str        | message: Str {
   zero         | "0 5"                 | "FIRST"
   negative     | "-3 5"                | "FIRST"
   not_a_number | "1 ten"               | "LAST"
-  downward     | "9 3"                 | "LAST is below FIRST"
   no_time      | "1 5 --pace 0s"       | "more than 0s"
-  big_downward | "2000000 3"           | "LAST is below FIRST"
   big_no_time  | "2000000 --pace 0s"   | "more than 0s"
   unreadable   | "9223372036854775808" | "FIRST is out of range"
+  zero_step    | "1 9 --by 0"          | "--by must be at least 1"
+  step_back    | "9 1 --by -2"         | "--by must be at least 1"
+  half_step    | "1 9 --by 1.5"        | "--by has to be an integer"
+  no_step      | "1 9 --by"            | "--by needs a value"
+  no_last      | "7 --by 1"            | "--by needs a LAST"
+  big_no_last  | "2000000 --by 7"      | "--by needs a LAST"
 }
 
 test "a mistake on the command line is named, and nothing is drawn" (mistake: Mistake)
@@ -54,6 +97,7 @@ test "a mistake on the command line is named, and nothing is drawn" (mistake: Mi
   with_tool(() => {
     CommandResult { exit_code, stdout, stderr } = run_command(mistake.arguments)
     expect exit_code == 2 and stdout == "" and stderr.contains(mistake.message)
+    expect stderr.lines().size == 1
   })
 }
 
@@ -74,6 +118,9 @@ table TooBig        | arguments: Str {
   longest_with_sums | "1 9223372036854775807 --interludes"
   highest_range     | "9223372036854775806 9223372036854775807 --interludes"
   slowest_to_factor | "9223372036854775783"
+  downward          | "2000000 3"
+  longest_downward  | "9223372036854775807 1 --by 2"
+  one_huge_step     | "1 9223372036854775807 --by 9223372036854775806"
 }
 
 test "a count of over 1,000,000 dots is refused, and writes nothing" with scenarios {
@@ -107,6 +154,8 @@ table DotSize      | arguments: Str                    | first_tiny: Int? {
   looks_blank      | "10007"                           | 10007
   two_tiny_primes  | "1858 1868"                       | 1861
   among_interludes | "1858 1862 --interludes --repeat" | 1861
+  downward         | "1868 1858"                       | 1867
+  stepped_over     | "1858 1868 --by 2"                | none
 }
 
 test "one warning names the first number whose dots are under a pixel wide" with scenarios {

@@ -1,3 +1,4 @@
+import ./choices
 import ./pictures { Grid }
 import ./primes
 import ./scenes { Scene }
@@ -46,23 +47,25 @@ fn check_whole_groups(count: [Scene]) {
 }
 
 test "each new group takes in as many whole old groups as it has room for" {
-  check_whole_groups(scenes.count(1, 260, false))
+  check_whole_groups(scenes.count(choices.range(1, 260), false))
 }
 
 test "that also holds where the pairing is halved" {
-  check_whole_groups(scenes.count(1017, 1020, false))
+  check_whole_groups(scenes.count(choices.range(1017, 1020), false))
 }
 
 type Higher = Int where 260 <= it <= 1500  // The check takes quadratic time.
 
 test "and it holds for moves picked from higher in the count" (number: Higher) {
   set_time_limit(120s)
-  check_whole_groups(scenes.count(number, number + 1, false))
-  check_whole_groups(scenes.count(number, number, true))
+  check_whole_groups(scenes.count(choices.range(number, number + 1), false))
+  check_whole_groups(scenes.count(choices.range(number, number), true))
 }
 
 test "an interlude's rings take in as many whole groups as they have room for" {
-  for number in 4..=260 by 2 { check_whole_groups(scenes.count(number, number, true)) }
+  for number in 4..=260 by 2 {
+    check_whole_groups(scenes.count(choices.range(number, number), true))
+  }
 }
 
 test "an interlude's rings stay whole if the next number has a group with room" {
@@ -181,7 +184,7 @@ test "when a prime's ring breaks up, its arcs keep their order around the pictur
 }
 
 test "no dot moves if the picture stays the same" {
-  for scene in scenes.count(1, 100, true) {
+  for scene in scenes.count(choices.range(1, 100), true) {
     expect seats_between(scene, scene) == List.filled_by(scene.number, seat => seat)
   }
 }

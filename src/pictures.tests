@@ -1,3 +1,5 @@
+import ./choices
+
 test "the check finds dots that touch, wherever they are in the list" {
   (a, b, far) = (Spot { x: 0, y: 0 }, Spot { x: 6, y: 8 }, Spot { x: 3, y: 90 })
   expect any_touch([b, far, a], 5)
@@ -6,7 +8,7 @@ test "the check finds dots that touch, wherever they are in the list" {
 }
 
 test "every picture up to 600 passes the check and fills the stage, on its coarsest grid" {
-  for scene in scenes.count(1, 600, true) {
+  for scene in scenes.count(choices.range(1, 600), true) {
     picture = draw(scene, Grid.reaching(scene.number))
     units = picture.grid.units_per_pixel
     heights = picture.dots.map(dot => dot.y).sorted()

@@ -1,4 +1,5 @@
 // What the count shows, in order, and the words that go with each picture.
+import ./choices { Choice }
 import ./primes { Number, PrimePair }
 
 // The most dots that a count may have, added up over all its pictures.
@@ -47,11 +48,17 @@ pub fn interlude(number: Number) -> Scene? {
   Scene { number, grouping: :sum(try primes.closest_pair(number)) }
 }
 
-// Whether a scene is the next number's product, or the interlude of the number just shown.
-pub spec fn follows(scene: Scene, previous: Scene) -> Bool {
-  match scene.grouping {
-    :product(_) => scene.number == previous.number + 1
-    :sum(_) => scene.number == previous.number and previous.grouping is :product(_)
+// The numbers that are shown, without their interludes.
+pub spec fn products(scenes: [Scene]) -> [Int] {
+  scenes.filter(scene => scene.grouping is :product(_)).map(scene => Int(scene.number))
+}
+
+// Whether each interlude comes straight after its own number's product.
+pub spec fn has_no_stray_interlude(scenes: [Scene]) -> Bool {
+  every at, scene in scenes {
+    if scene.grouping is :sum(_) {
+      at > 0 and scenes[at - 1].number == scene.number and scenes[at - 1].grouping is :product(_)
+    }
   }
 }
 
@@ -69,33 +76,39 @@ pub spec fn has_every_interlude(scenes: [Scene]) -> Bool {
   }
 }
 
-// The dots that a range calls for, added up over all its pictures.
-pub spec fn total_dots(first: Int, last: Int, has_interludes: Bool) -> Int {
-  decreases max(last - first + 1, 0)
+// The dots that the first `length` numbers call for, added up over all their pictures.
+pub spec fn dots_until(choice: Choice, length: Int, has_interludes: Bool) -> Int {
+  decreases max(length, 0)
 
-  if last < first { return 0 }
+  if length <= 0 { return 0 }
+  last = choice.asked(length - 1)
   interlude_dots = if has_interludes and is_even_prime_sum(last) { last } else { 0 }
-  total_dots(first, last - 1, has_interludes) + last + interlude_dots
+  dots_until(choice, length - 1, has_interludes) + last + interlude_dots
 }
 
-proof fn longer_has_more(first: Int, middle: Int, last: Int, has_interludes: Bool) {
-  require 1 <= first <= middle <= last
-  claim total_dots(first, middle, has_interludes) <= total_dots(first, last, has_interludes)
-  decreases last - middle
-
-  if middle < last { longer_has_more(first, middle, last - 1, has_interludes) }
+pub spec fn total_dots(choice: Choice, has_interludes: Bool) -> Int {
+  dots_until(choice, choice.length(), has_interludes)
 }
 
-// This is quick for any range, since it stops at the limit, and doesn't look for the interlude of a
-// number that's already too big.
-pub fn is_too_big(first: Number, last: Number, has_interludes: Bool) -> Bool {
-  claim result == (total_dots(first, last, has_interludes) > max_dots)
+proof fn whole_has_more(choice: Choice, length: Int, has_interludes: Bool) {
+  require 0 <= length <= choice.length()
+  claim dots_until(choice, length, has_interludes) <= total_dots(choice, has_interludes)
+  decreases choice.length() - length
+
+  if length < choice.length() { whole_has_more(choice, length + 1, has_interludes) }
+}
+
+// This is quick for any choice, since it stops at the limit, and doesn't look for the interlude of
+// a number that's already too big.
+pub fn is_too_big(choice: Choice, has_interludes: Bool) -> Bool {
+  claim result == (total_dots(choice, has_interludes) > max_dots)
 
   var room = max_dots
-  for number in first..=last {
-    invariant room >= 0 and room == max_dots - total_dots(first, number - 1, has_interludes)
+  for at in 0..choice.length() {
+    invariant room >= 0 and room == max_dots - dots_until(choice, at, has_interludes)
 
-    proof longer_has_more(first, number, last, has_interludes)
+    proof whole_has_more(choice, at + 1, has_interludes)
+    number = choice.number(at)
     if number > room { return true }
     room -= if has_interludes and interlude(number) is not none { 2 * number } else { number }
     if room < 0 { return true }
@@ -104,28 +117,30 @@ pub fn is_too_big(first: Number, last: Number, has_interludes: Bool) -> Bool {
   false
 }
 
-pub fn count(first: Number, last: Number, has_interludes: Bool) -> List<Scene> {
-  require first <= last
-  claim result.size > 0 and result[0].number == first and result[0].grouping is :product(_)
-  claim result[result.size - 1].number == last
-  claim every at in 1..result.size { follows(result[at], result[at - 1]) }
-  claim result.sum(scene => scene.number) == total_dots(first, last, has_interludes)
+pub fn count(choice: Choice, has_interludes: Bool) -> List<Scene> {
+  // Exactly the numbers asked for are shown, in their order.
+  claim products(result).size == choice.length()
+  claim every at, number in products(result) { number == choice.asked(at) }
+  claim result.sum(scene => scene.number) == total_dots(choice, has_interludes)
 
   // No interlude is shown unasked, and none that was asked for is dropped.
   claim every scene in result { has_interludes or scene.grouping is :product(_) }
+  claim has_no_stray_interlude(result)
   claim if has_interludes { has_every_interlude(result) }
 
-  var scenes = List<Scene>(), number = first
-  loop {
+  var scenes = List<Scene>()
+  for at in 0..choice.length() {
     // Each turn finishes a number, so no interlude is still owed when the next begins.
     invariant if has_interludes { has_every_interlude(scenes) }
-    invariant scenes.sum(scene => scene.number) == total_dots(first, number - 1, has_interludes)
+    invariant scenes.sum(scene => scene.number) == dots_until(choice, at, has_interludes)
+    invariant products(scenes).size == at
 
+    number = choice.number(at)
     scenes.push(factored(number))
     if has_interludes and interlude(number) is some(scene) { scenes.push(scene) }
-    if number == last { return scenes }
-    number += 1
   }
+
+  scenes
 }
 
 pub fn Scene.equation(self) -> Text {

@@ -1,5 +1,5 @@
 fn equations(first: Number, last: Number, has_interludes: Bool) -> List<Text> {
-  count(first, last, has_interludes).map(scene => scene.equation())
+  count(choices.range(first, last), has_interludes).map(scene => scene.equation())
 }
 
 expect equations(1, 4, false) == ["1", "2 is prime", "3 is prime", "4 = 2 × 2"]
@@ -10,8 +10,13 @@ test "only even numbers above 2 have an interlude, though 5 is 2 + 3" {
     == ["2 is prime", "3 is prime", "4 = 2 × 2", "4 = 2 + 2", "5 is prime"]
 }
 
+test "an interlude follows its product on the way down too" {
+  expect equations(6, 3, true)
+    == ["6 = 3 × 2", "6 = 3 + 3", "5 is prime", "4 = 2 × 2", "4 = 2 + 2", "3 is prime"]
+}
+
 test "every even number from 4 to 2,000 has its interlude" {
-  expect count(1, 2000, true).size == 2000 + 999
+  expect count(choices.range(1, 2000), true).size == 2000 + 999
 }
 
 expect factored(1).description() == "one dot"
@@ -21,7 +26,11 @@ expect factored(12).description() == "3 groups of 2 pairs"
 expect factored(15).description() == "5 rings of 3"
 expect factored(90).description() == "5 groups of 3 groups of 3 pairs"
 
-test is_too_big {
+fn is_range_too_big(first: Number, last: Number, has_interludes: Bool) -> Bool {
+  is_too_big(choices.range(first, last), has_interludes)
+}
+
+test is_range_too_big {
   1_000_000, 1_000_000, false => false
   1_000_001, 1_000_001, false => true
   500_000, 500_000, true      => false
@@ -34,4 +43,11 @@ test is_too_big {
   1, 1414, false              => true
   1, 1154, true               => false
   1, 1155, true               => true
+  1413, 1, false              => false
+  1414, 1, false              => true
+}
+
+test "the limit counts only the pictures that are shown" {
+  expect not is_too_big(choices.range(100_000, 499_999, step: 100_000), false)
+  expect is_too_big(choices.range(100_000, 500_000, step: 100_000), false)
 }

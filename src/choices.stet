@@ -1,0 +1,58 @@
+// The numbers that the teacher chose. They're read one at a time, since a range can be far too long
+// to list.
+import ./primes { Number }
+
+pub data Range { first: Number, last: Number, step: Number }
+
+// Where some steps from the first number toward the last one lead.
+pub spec fn Range.after(self, steps: Int) -> Int {
+  @first + steps * (if @last < @first { -@step } else { @step })
+}
+
+pub spec fn Range.spans(self, number: Int) -> Bool {
+  @first <= number <= @last or @last <= number <= @first
+}
+
+fn Range.length(self) -> Int {
+  // A range never passes its last number, and doesn't stop while it has room for another step.
+  claim result >= 1 and every steps: Int {
+    if steps >= 0 { (steps < result) == @spans(@after(steps)) }
+  }
+
+  (@last - @first).abs() / @step + 1
+}
+
+fn Range.number(self, steps: Int) -> Number {
+  claim result == @after(steps)
+
+  if @last < @first { @first - steps * @step } else { @first + steps * @step }
+}
+
+pub type Choice = range(Range)
+
+pub spec fn Choice.asked(self, at: Int) -> Int {
+  match self {
+    :range(steps) => steps.after(at)
+  }
+}
+
+pub fn Choice.length(self) -> Int {
+  claim result >= 1
+
+  match self {
+    :range(steps) => steps.length()
+  }
+}
+
+pub fn Choice.number(self, at: Int) -> Number {
+  require 0 <= at < @length()
+  claim result == @asked(at)
+
+  match self {
+    :range(steps) => steps.number(at)
+  }
+}
+
+pub fn range(first: Number, last: Number, step: Number = 1) -> Choice {
+  :range(Range { first, last, step })
+}

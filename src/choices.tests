@@ -1,0 +1,17 @@
+const highest = Int.max_value()
+
+fn listed(choice: Choice) -> List<Int> { List.filled_by(choice.length(), at => choice.number(at)) }
+
+expect listed(range(3, 3)) == [3]
+expect listed(range(3, 6)) == [3, 4, 5, 6]
+expect listed(range(6, 3)) == [6, 5, 4, 3]
+expect listed(range(1, 10, step: 4)) == [1, 5, 9]
+expect listed(range(7, 21, step: 7)) == [7, 14, 21]
+expect listed(range(20, 1, step: 5)) == [20, 15, 10, 5]
+
+test "the highest numbers don't overflow" {
+  expect listed(range(5, highest, step: highest)) == [5]
+  expect listed(range(1, highest, step: highest - 1)) == [1, highest]
+  expect listed(range(highest, 1, step: highest - 1)) == [highest, 1]
+  expect range(1, highest).length() == highest
+}
