@@ -28,11 +28,13 @@ fn Range.number(self, steps: Int) -> Number {
   if @last < @first { @first - steps * @step } else { @first + steps * @step }
 }
 
-pub type Choice = range(Range)
+pub type Numbers = List<Number> where it.size > 0
+pub type Choice = range(Range) | list(Numbers)
 
 pub spec fn Choice.asked(self, at: Int) -> Int {
   match self {
     :range(steps) => steps.after(at)
+    :list(numbers) => numbers.get(at) else 0
   }
 }
 
@@ -41,6 +43,7 @@ pub fn Choice.length(self) -> Int {
 
   match self {
     :range(steps) => steps.length()
+    :list(numbers) => numbers.size
   }
 }
 
@@ -50,9 +53,24 @@ pub fn Choice.number(self, at: Int) -> Number {
 
   match self {
     :range(steps) => steps.number(at)
+    :list(numbers) => numbers[at]
   }
 }
 
 pub fn range(first: Number, last: Number, step: Number = 1) -> Choice {
   :range(Range { first, last, step })
+}
+
+// A list as it's typed, such as "6, 12, 24".
+pub type ListText = Text
+  where not it.is_blank(), "the list is empty, but needs numbers such as 6,12,24",
+    not it.split(',').any(item => item.is_blank()),
+    "an item is empty, but each comma needs a number on both sides",
+    it.split(',').all(item => parse_item(item) is not none),
+    "an item isn't a whole number from 1 to 9223372036854775807"
+
+fn parse_item(item: Str) -> Number? { Number.of(try item.trim().to_int()) }
+
+pub fn list(text: ListText) -> Choice {
+  :list(text.split(',').map(item => parse_item(item) else panic("each item is a number")))
 }

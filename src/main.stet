@@ -1,7 +1,7 @@
 // The command line.
 import cli
 import io
-import ./choices { Choice }
+import ./choices { Choice, ListText }
 import ./dance
 import ./pictures
 import ./primes { Number }
@@ -9,27 +9,41 @@ import ./scenes
 import ./svg
 import ./timeline { Pace }
 
-// Counts from FIRST up or down to LAST with dots that regroup into prime factors.
+// Counts with dots that regroup into prime factors. There are three ways to count:
+// - Up from FIRST to LAST, by ones or in steps, as in `dots 7 84 --by 7`.
+// - Down, if LAST is below FIRST, as in `dots 20 1`, also with or without steps.
+// - Through a list, as in `dots --numbers 6,12,24,12`.
 // A count can have at most 1,000,000 dots, added up over all its pictures.
 data Options {
-  first: Number,
-  last: Number?,     // where to stop, if not at FIRST
-  step: Number?,     // go in steps of N, without passing LAST
-  interludes: Bool,  // also split each even number into two prime rings
-  pace: Pace = 4s,   // the time from one picture to the next
-  repeat: Bool,      // start again after the last picture
-  out: cli.File?,    // save the SVG here, instead of printing it
-} where step is none or last is not none, "--by needs a LAST to count toward"
+  first: Number?,      // where to start
+  last: Number?,       // where to stop, if not at FIRST
+  step: Number?,       // go in steps of N, without passing LAST
+  numbers: ListText?,  // show just these, in this order, in place of FIRST and LAST
+  interludes: Bool,    // also split each even number into two prime rings
+  pace: Pace = 4s,     // the time from one picture to the next
+  repeat: Bool,        // start again after the last picture
+  out: cli.File?,      // save the SVG here, instead of printing it
+}
+  where numbers is none or first is none, "--numbers can't be used with FIRST or LAST",
+    numbers is none or step is none, "--numbers can't be used with --by",
+    numbers is not none or first is not none,
+    "FIRST or --numbers is needed, as in `dots 7 84 --by 7` or `dots --numbers 6,12,24`",
+    step is none or last is not none, "--by needs a LAST to count toward"
 
 Options is cli.Cli {
   first as "FIRST",
   last as "LAST",
   step as "--by N",
+  numbers as "--numbers LIST",
   interludes as "-i --interludes",
   out as "-o --out"
 }
 
-fn Options.choice(self) -> Choice { choices.range(@first, @last else @first, @step else 1) }
+fn Options.choice(self) -> Choice {
+  if @numbers is some(numbers) { return choices.list(numbers) }
+  first = @first else panic("there's a FIRST if there's no list")
+  choices.range(first, @last else first, @step else 1)
+}
 
 // What's written is the count that the command line asked for.
 claim before svg.write(frames, pace, repeats, _) {

@@ -30,12 +30,14 @@ fn numbers_shown(svg: Str) -> List<Int> {
   })
 }
 
-table Lesson     | arguments: Str      | numbers: List<Int> {
-  short_of_last  | "1 10 --by 4"       | [1, 5, 9]
-  downward       | "9 3"               | [9, 8, 7, 6, 5, 4, 3]
-  down_in_steps  | "20 1 --by 5"       | [20, 15, 10, 5]
-  down_with_sums | "8 1 --by 2 -i"     | [8, 8, 6, 6, 4, 4, 2]
-  hundreds       | "100 2000 --by 100" | List.filled_by(20, at => 100 * (at + 1))
+table Lesson     | arguments: Str              | numbers: List<Int> {
+  short_of_last  | "1 10 --by 4"               | [1, 5, 9]
+  downward       | "9 3"                       | [9, 8, 7, 6, 5, 4, 3]
+  down_in_steps  | "20 1 --by 5"               | [20, 15, 10, 5]
+  down_with_sums | "8 1 --by 2 -i"             | [8, 8, 6, 6, 4, 4, 2]
+  hundreds       | "100 2000 --by 100"         | List.filled_by(20, at => 100 * (at + 1))
+  list           | "--numbers 6,24,12,8,15,12" | [6, 24, 12, 8, 15, 12]
+  list_with_sums | "--numbers 4,4,2,3,4 -i"    | [4, 4, 4, 4, 2, 3, 4, 4]
 }
 
 test "exactly the numbers asked for are shown, in their order" with scenarios {
@@ -50,6 +52,9 @@ table Synonym      | arguments: Str                                   | plain: S
   by_ones          | "3 9 --by 1 -i"                                  | "3 9 -i"
   last_not_reached | "1 59 --by 30"                                   | "1 31 --by 30"
   longest_step     | "5 9223372036854775807 --by 9223372036854775807" | "5"
+  one_item         | "--numbers 12"                                   | "12"
+  list_up          | "--numbers '3, 4' --interludes"                  | "3 4 --interludes"
+  list_down        | "--numbers 20,15,10,5 --repeat --pace 1s"        | "20 1 --by 5 --repeat --pace 1s"
 }
 
 test "the same numbers give the same SVG, however they were asked for" with scenarios {
@@ -76,28 +81,48 @@ test "a file that can't be saved is reported" with scenarios {
   })
 }
 
-table Mistake  | arguments: Str        | message: Str {
-  no_range     | ""                    | "FIRST"
-  zero         | "0 5"                 | "FIRST"
-  negative     | "-3 5"                | "FIRST"
-  not_a_number | "1 ten"               | "LAST"
-  no_time      | "1 5 --pace 0s"       | "more than 0s"
-  big_no_time  | "2000000 --pace 0s"   | "more than 0s"
-  unreadable   | "9223372036854775808" | "FIRST is out of range"
-  zero_step    | "1 9 --by 0"          | "--by must be at least 1"
-  step_back    | "9 1 --by -2"         | "--by must be at least 1"
-  half_step    | "1 9 --by 1.5"        | "--by has to be an integer"
-  no_step      | "1 9 --by"            | "--by needs a value"
-  no_last      | "7 --by 1"            | "--by needs a LAST"
-  big_no_last  | "2000000 --by 7"      | "--by needs a LAST"
+const bad_item = "--numbers: an item isn't a whole number from 1"
+
+table Mistake    | arguments: Str                  | message: Str {
+  no_range       | ""                              | "FIRST or --numbers is needed"
+  zero           | "0 5"                           | "FIRST"
+  negative       | "-3 5"                          | "FIRST"
+  not_a_number   | "1 ten"                         | "LAST"
+  no_time        | "1 5 --pace 0s"                 | "more than 0s"
+  big_no_time    | "2000000 --pace 0s"             | "more than 0s"
+  unreadable     | "9223372036854775808"           | "FIRST is out of range"
+  zero_step      | "1 9 --by 0"                    | "--by must be at least 1"
+  step_back      | "9 1 --by -2"                   | "--by must be at least 1"
+  half_step      | "1 9 --by 1.5"                  | "--by has to be an integer"
+  no_step        | "1 9 --by"                      | "--by needs a value"
+  no_last        | "7 --by 1"                      | "--by needs a LAST"
+  big_no_last    | "2000000 --by 7"                | "--by needs a LAST"
+  only_a_step    | "--by 7"                        | "FIRST or --numbers is needed"
+  no_list        | "--numbers"                     | "--numbers needs a value"
+  empty_list     | "--numbers ''"                  | "--numbers: the list is empty"
+  blank_list     | "--numbers ' '"                 | "--numbers: the list is empty"
+  empty_item     | "--numbers 6,,12"               | "--numbers: an item is empty"
+  blank_item     | "--numbers '6, ,12'"            | "--numbers: an item is empty"
+  first_comma    | "--numbers ,6"                  | "--numbers: an item is empty"
+  last_comma     | "--numbers 6,"                  | "--numbers: an item is empty"
+  zero_item      | "--numbers 6,0"                 | bad_item
+  minus_item     | "--numbers -6,12"               | bad_item
+  half_item      | "--numbers 1.5"                 | bad_item
+  no_comma       | "--numbers '6 12'"              | bad_item
+  big_and_word   | "--numbers 2000000,ten"         | bad_item
+  huge_item      | "--numbers 9223372036854775808" | bad_item
+  list_and_first | "3 --numbers 6,12"              | "--numbers can't be used with FIRST"
+  list_and_step  | "--numbers 6,12 --by 1"         | "--numbers can't be used with --by"
 }
 
-test "a mistake on the command line is named, and nothing is drawn" (mistake: Mistake)
-    with scenarios {
+test "a mistake on the command line is named, and nothing is drawn" with scenarios {
+  mistake = each(Mistake.all)
   with_tool(() => {
     CommandResult { exit_code, stdout, stderr } = run_command(mistake.arguments)
     expect exit_code == 2 and stdout == "" and stderr.contains(mistake.message)
     expect stderr.lines().size == 1
+    expect run_command("--out count.svg {mistake.arguments}") == CommandResult { exit_code, stderr }
+    expect read_file("count.svg") is none
   })
 }
 
@@ -121,6 +146,9 @@ table TooBig        | arguments: Str {
   downward          | "2000000 3"
   longest_downward  | "9223372036854775807 1 --by 2"
   one_huge_step     | "1 9223372036854775807 --by 9223372036854775806"
+  list              | "--numbers 500000,1,500000"
+  list_with_sums    | "--numbers 250000,7,250000 --interludes"
+  highest_list      | "--numbers 2,9223372036854775806,9223372036854775807 --interludes"
 }
 
 test "a count of over 1,000,000 dots is refused, and writes nothing" with scenarios {
@@ -143,6 +171,11 @@ test "--help gives the limit" with scenarios {
   })
 }
 
+test "--help shows the three ways to count" with scenarios {
+  example = each("dots 7 84 --by 7", "dots 20 1", "dots --numbers 6,12,24,12")
+  with_tool(() => { expect run_command("--help").stdout.contains(example) })
+}
+
 fn warning(number: Int) -> Text {
   "dots: warning: the dots of {number} are too small to see, at under a pixel wide\n"
 }
@@ -155,6 +188,7 @@ table DotSize      | arguments: Str                    | first_tiny: Int? {
   two_tiny_primes  | "1858 1868"                       | 1861
   among_interludes | "1858 1862 --interludes --repeat" | 1861
   downward         | "1868 1858"                       | 1867
+  in_a_list        | "--numbers 12,1867,1871,1861"     | 1867
   stepped_over     | "1858 1868 --by 2"                | none
 }
 

@@ -50,4 +50,6 @@ test is_range_too_big {
 test "the limit counts only the pictures that are shown" {
   expect not is_too_big(choices.range(100_000, 499_999, step: 100_000), false)
   expect is_too_big(choices.range(100_000, 500_000, step: 100_000), false)
+  expect not is_too_big(choices.list("1,999998,1"), false)
+  expect not is_too_big(choices.list("250000,250000"), true)
 }
