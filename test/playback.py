@@ -242,16 +242,53 @@ def are_neighbors(dots, ring):
     return sum(dot in dots and ring[at - 1] not in dots for at, dot in enumerate(ring)) <= 1
 
 
-def check_regrouping(old, new):
-    assert old.dots.keys() <= new.dots.keys(), "a dot is lost"
+def most_that_fit(groups, rooms):
+    """Taking the smallest first is best, since the groups are all of one size, or there are just two."""
+    for fitted, size in enumerate(sorted(map(len, groups))):
+        rooms = sorted(rooms)
+        if rooms[-1] < size:
+            return fitted
+        rooms[-1] -= size
+    return len(groups)
 
-    # A new group may only have room to spare for groups of a size if none of those was broken up.
+
+def groups_by_depth(picture):
+    depths = collections.defaultdict(list)
+    for group in picture.groups:
+        depths[sum(group < other for other in picture.groups)].append(group)
+    return [depths[depth] for depth in sorted(depths)]
+
+
+def check_outside_in(old, new):
+    nesting = [[set(new.dots)]] + groups_by_depth(new)
+    for alike in groups_by_depth(old):
+        whole = sum(group <= new.dots.keys() for group in alike)
+        assert whole == most_that_fit(alike, [len(new.dots)]), "too few groups stay on the screen"
+        for hosts, inner in zip(nesting, nesting[1:]):
+            for host in hosts:
+                landed = [group for group in alike if group <= host]
+                parts = [part for part in inner if part <= host]
+                whole = sum(group <= part for group in landed for part in parts)
+                assert whole == most_that_fit(landed, map(len, parts)), "too few groups go on whole"
+
+
+def check_no_room_is_wasted(old, new):
+    """A new group may only have room to spare for groups of a size if none of those was broken up."""
     for size in {len(group) for group in old.groups}:
         supply = [group for group in old.groups if len(group) == size]
         for room in {len(host) for host in new.groups}:
             arrivals = [sum(group <= host for group in supply) for host in new.groups if len(host) == room]
             if sum(arrivals) < len(supply):
                 assert set(arrivals) == {room // size}, f"a group of {size} is broken up needlessly"
+
+
+def check_regrouping(old, new):
+    assert old.dots.keys() <= new.dots.keys() or new.dots.keys() <= old.dots.keys(), "dots join and leave"
+    check_outside_in(old, new)
+
+    # In a count by ones, going from the outside in comes to the same as filling every new group.
+    if len(new.dots) - len(old.dots) in (0, 1):
+        check_no_room_is_wasted(old, new)
 
     for ring in rings_of(new):
         assert all(are_neighbors(group, ring) for group in old.groups if group <= set(ring))
@@ -262,26 +299,44 @@ def check_regrouping(old, new):
 def check_travel(root, view, old, new):
     assert all(view(scene, "opacity") == "0" for scene in root.findall(SCENES))
     stage, ink = root.find(STAGE), root.find(f"{SCENES}/{SVG}text").get("fill")
-    for dot in new.dots:
+    present = old.dots | new.dots
+    for dot, (center, _) in present.items():
         assert view(stage[dot], "fill") == old.colors.get(dot, ink)
-    assert all(view(circle, "r") == "0" for dot, circle in enumerate(stage) if dot not in new.dots)
+        if dot not in old.dots or dot not in new.dots:
+            assert complex(*numbers_in(view(stage[dot], "transform"))) == center
+    assert all(view(circle, "r") == "0" for dot, circle in enumerate(stage) if dot not in present)
 
 
-def check_no_dot_vanishes(root):
-    for circle in root.find(STAGE):
-        shows = [radius != "0" for radius in track_of(circle, "r")[1]]
-        assert shows == sorted(shows)
+def check_no_dot_flickers(root, pictures, length):
+    """A dot only shows or vanishes by joining or leaving, which takes all the time that the rest travel."""
+    for dot, circle in enumerate(root.find(STAGE)):
+        times, radii = track_of(circle, "r")
+        keys = [at for at in range(1, len(radii)) if (radii[at - 1] == "0") != (radii[at] == "0")]
+        moves = [at for at in range(1, len(pictures)) if (dot in pictures[at - 1].dots) != (dot in pictures[at].dots)]
+        for key, move in zip(keys, moves, strict=True):
+            assert abs(times[key - 1] * length - (move - 0.5)) <= ROUNDING
+            assert abs(times[key] * length - (move - 0.1)) <= ROUNDING
 
 
-def check_count(first, last, interludes, pace=None, repeat=False):
+def check_count(first, last, by=None, **options):
+    direction = -1 if last < first else 1
+    numbers = range(first, last + direction, direction * (by or 1))
+    check_run([str(first), str(last)] + (["--by", str(by)] if by else []), numbers, **options)
+
+
+def check_list(numbers, **options):
+    check_run(["--numbers", ",".join(map(str, numbers))], numbers, **options)
+
+
+def check_run(arguments, numbers, interludes, pace=None, repeat=False):
     expected = []
-    for number in range(first, last + 1):
+    for number in numbers:
         expected.append((number, None))
         pairs = [(p, number - p) for p in range(number // 2 + 1) if is_prime(p) and is_prime(number - p)]
         if interludes and number % 2 == 0 and pairs:
             expected.append((number, min(pairs, key=lambda pair: pair[1] - pair[0])))
 
-    command = [os.environ["PROGRAM"], str(first), str(last)] + ["--interludes"] * interludes
+    command = [os.environ["PROGRAM"], *arguments] + ["--interludes"] * interludes
     command += ["--repeat"] * repeat + (["--pace", f"{pace}s"] if pace else [])
     root = ElementTree.fromstring(subprocess.check_output(command))
     assert len(root.findall(SCENES)) == len(expected)
@@ -290,17 +345,18 @@ def check_count(first, last, interludes, pace=None, repeat=False):
     length = len(expected) - 0.5
     check_clocks(root, length * (pace or 4), repeat)
     check_picture(root, unanimated, *expected[0])
-    check_no_dot_vanishes(root)
-    previous = None
+    pictures = []
     for index, (number, pair) in enumerate(expected):
         print("checking", number, pair or "")
         picture = check_picture(root, steady(index, index + 0.5, length), number, pair)
-        if previous:
-            check_regrouping(previous, picture)
+        if pictures:
+            check_regrouping(pictures[-1], picture)
+            assert expected[index - 1] != (number, pair) or picture == pictures[-1], "dots don't stay still"
 
             # A caption takes a tenth of the pace to fade out, and the next a tenth to fade in.
-            check_travel(root, steady(index - 0.4, index - 0.1, length), previous, picture)
-        previous = picture
+            check_travel(root, steady(index - 0.4, index - 0.1, length), pictures[-1], picture)
+        pictures.append(picture)
+    check_no_dot_flickers(root, pictures, length)
 
 
 def check_warning(*arguments):
@@ -310,7 +366,8 @@ def check_warning(*arguments):
     scenes, stage = root.findall(SCENES), root.find(STAGE)
     units_per_pixel = round(1 / float(re.fullmatch(r"scale\((.*)\)", stage.get("transform"))[1]))
     for index, scene in enumerate(scenes):
-        radius = int(steady(index, index + 0.5, len(scenes) - 0.5)(stage[0], "r"))
+        view = steady(index, index + 0.5, len(scenes) - 0.5)
+        radius = max(int(view(circle, "r")) for circle in stage)
         if 2 * radius < units_per_pixel:
             number = numbers_in(scene.find(SVG + "text").text)[0]
             [line] = run.stderr.decode().splitlines()
@@ -327,9 +384,22 @@ check_count(729, 729, interludes=False)
 check_count(12, 40, interludes=True, pace=2.5, repeat=True)
 check_count(97, 100, interludes=False, pace=0.25)
 check_count(4, 4, interludes=True, pace=600, repeat=True)
+check_count(70, 1, interludes=True)
+check_count(7, 84, by=7, interludes=False)
+check_count(200, 1, by=23, interludes=True, pace=2.5, repeat=True)
+check_list([6, 24, 12, 8, 15, 12], interludes=False)
+check_list([1, 256, 2, 243, 360, 97, 1], interludes=True, repeat=True)
+
+# These have every move between two numbers up to 24, including from a number to itself.
+for start in range(1, 25):
+    there_and_back = [number for other in range(1, start + 1) for number in (start, other)]
+    check_list(there_and_back, interludes=False)
+    check_list(there_and_back, interludes=True)
 
 assert [number for number in range(1800, 1870) if check_warning(number)] == [1861, 1867]
 assert check_warning(1840, 1880) == 1861
+assert check_warning(1868, 1858) == 1867
+assert check_warning("--numbers", "2,10000,1871,1861") == 1871
 assert check_warning(4096) is None
 assert check_warning(4096, "--interludes") == 4096
 assert check_warning(2 * 1861) == 2 * 1861
