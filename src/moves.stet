@@ -34,6 +34,11 @@ fn has_each_once(seats: [Int]) -> Bool {
 // no seat, and leave. That breaks one old group of each depth at most.
 pub fn regroup(from: Picture, to: Picture) -> List<Int> {
   claim result.size == to.dots.size and is_shuffle(result)
+  claim if from.scene == to.scene {
+    every dot, seat in result { seat == dot }
+  }
+
+  if from.scene == to.scene { return List.filled_by(to.dots.size, dot => dot) }
 
   staying = min(from.dots.size, to.dots.size)
   var move = Move { starts: points(from), goals: points(to), seats: List.filled(staying, 0) }
