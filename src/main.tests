@@ -204,6 +204,12 @@ test "one warning names the first number whose dots are under a pixel wide" with
   })
 }
 
+test "a countdown that gets a warning still has all its pictures" with scenarios {
+  with_tool(() => {
+    expect numbers_shown(run_command("1868 1858").stdout) == List.filled_by(11, at => 1868 - at)
+  })
+}
+
 test "a run that can't save its SVG gives no warning" with scenarios {
   with_tool(() => {
     expect run_command("1861 -o nowhere/count.svg") == CommandResult {

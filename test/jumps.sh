@@ -1,0 +1,28 @@
+#!/bin/sh
+# Runs the farthest jumps and the longest lists. Each takes seconds, and would take many minutes if
+# its time went by the square of the dots, or by the dots times the pictures.
+set -eu
+
+expect_circles() {
+  expected=$1
+  shift
+  timeout 90 "$PROGRAM" "$@" > count.svg
+  found=$(grep -c '<circle' count.svg)
+  [ "$found" = "$expected" ] || { echo "expected $expected circles, but found $found"; exit 1; }
+}
+
+expect_circles 999999 1 999999 --by 999998
+expect_circles 999983 --numbers 999983,4 --interludes
+expect_circles 1413 1413 1
+
+# This is the slowest that we know of. A ring of pairs is shared out through 18 levels of halves.
+expect_circles 524288 --numbers 475702,524288
+
+# One large picture, and then 50,000 small ones.
+expect_circles 200000 --numbers "200000$(yes ,1 | head -n 50000 | tr -d '\n')"
+
+for arguments in "9223372036854775807 1 --by 2" "--numbers 6,9223372036854775806 --interludes"; do
+  status=0
+  timeout 3 "$PROGRAM" $arguments > count.svg || status=$?
+  [ "$status" = 2 ] || { echo "$arguments should be refused at once, but gave $status"; exit 1; }
+done
