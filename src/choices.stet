@@ -31,6 +31,7 @@ fn Range.number(self, steps: Int) -> Number {
 pub type Numbers = List<Number> where it.size > 0
 pub type Choice = range(Range) | list(Numbers)
 
+// The number that was asked for at one position in the count.
 pub spec fn Choice.asked(self, at: Int) -> Int {
   match self {
     :range(steps) => steps.after(at)
@@ -40,6 +41,8 @@ pub spec fn Choice.asked(self, at: Int) -> Int {
 
 pub fn Choice.length(self) -> Int {
   claim result >= 1
+  claim if self is :range(steps) { result == steps.length() }
+  claim if self is :list(numbers) { result == numbers.size }
 
   match self {
     :range(steps) => steps.length()
