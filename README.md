@@ -1,6 +1,6 @@
 # Dots Dance Into Factors
 
-`dots` counts upward with dots that regroup into nested rings of prime factors, so twelve becomes
+`dots` counts with dots that regroup into nested rings of prime factors, so twelve becomes
 three groups of two pairs. It writes one animated SVG, with the multiplication beneath each picture.
 Open that in a web browser, and it fills the window.
 
@@ -11,17 +11,24 @@ Build it with `stet release -o out/dots`. Then:
     out/dots 1 100 --pace 2.5s --repeat > a.svg  # faster than the usual 4s a picture, over and over
     out/dots 360 > still.svg                     # one number is a still picture
 
-Dots keep their old group's color as they travel, so you can see the groups stay together, and each
-new dot joins in dark ink.
+Besides counting up by ones, you can choose the numbers in three ways:
 
-A count can have at most 1,000,000 dots, added up over all its pictures, interludes included. That's
-1 to 1,413, or 1 to 1,154 with interludes. A bigger one is refused at once. The file grows with the
-dots: with interludes, 1 to 100 is 1.4 MB and 1 to 1,000 is 130 MB. A screen gives out sooner: beyond
-a few hundred, a browser may play the count jerkily, and a prime's dots run together.
+    out/dots 7 84 --by 7 --out sevens.svg           # in steps, never passing 84
+    out/dots 20 1 --by 5 --out down.svg             # downward: 20, 15, 10, 5, or by ones without --by
+    out/dots --numbers 6,12,24,12 --out double.svg  # just these, in this order
 
-If a picture's dots are less than one pixel wide at 1600 by 900, `dots` still writes the SVG, and warns
-on standard error that they're too small to see, naming the first such number. It goes by the size of
-the dots: the prime 1861 is the first to get the warning, while 10000 gets none.
+Dots keep their old group's color as they travel, so you can see the groups stay together. Going up,
+the new dots join in dark ink. Going down, the spare ones shrink away where they sat. So from 4 to 8
+the old four becomes one half of the eight, and from 12 to 8 one whole group of four leaves.
+
+A count can have at most 1,000,000 dots, added up over all the pictures shown, interludes included.
+That's 1 to 1,413, or 1 to 1,154 with interludes. A bigger one is refused at once. The file grows
+with the dots: with interludes, 1 to 100 is 1.4 MB and 1 to 1,000 is 130 MB. A screen gives out
+sooner: beyond a few hundred, a browser may play the count jerkily, and a prime's dots run together.
+
+If a picture's dots are less than one pixel wide at 1600 by 900, `dots` still writes the SVG, and
+warns on standard error that they're too small to see, naming the first such number shown. It goes by
+the size of the dots: the prime 1861 is the first to get the warning, while 10000 gets none.
 
 It exits with 2 for a mistake on the command line, such as a count that's too big, and with 1 if it
 can't write the SVG.
@@ -31,8 +38,12 @@ can't write the SVG.
 - The factors that a picture is built from are primes, largest first, and multiply to its number.
 - An interlude's two numbers are primes that add up to its number, smaller first, and no such pair
   is closer.
-- The count goes from FIRST to LAST, and skips none. With `--interludes`, every even number that two
-  primes add up to is followed by its interlude. Without it, none is.
+- Once the command line has been read, exactly the numbers asked for are shown, in their order. A
+  range never passes LAST, and doesn't stop while it has room for another step.
+- With `--interludes`, every even number that two primes add up to is followed by its interlude,
+  each time. Without it, none is.
+- Dots join only when the number goes up, as many as it goes up by, and leave only when it goes down.
+- In a move between two pictures of the same product, each dot is given the place that it had.
 - Each picture has exactly as many dots as its number, and at each depth as many outlines as its
   factors call for.
 - Places in the same outermost group are given the same color.
@@ -57,11 +68,17 @@ writer. They say nothing of the file that it writes, including which color each 
 - That the layout passes those checks: every picture up to 1,000, and a few up to 1,000,000.
 - That rings are round and evenly spaced, and that pictures are sized to fill the screen.
 - That the captions match the pictures, and fit on the screen.
+- Reading the range or the list from the command line, and what's said of each mistake.
+- That the same numbers give the same SVG however they're asked for, and that counts up by ones give
+  the files that they always have.
+- That the farthest jumps are written without a long wait. The slowest that we know takes 8 seconds.
 - That a refusal comes at once, and what it says.
 - That the warning comes just when the file has dots under a pixel wide, and names the first number.
 - That up to 337 groups all get different colors.
-- That moves keep as many groups whole as there's room for, and keep neighbors together on a ring.
-- Writing the SVG and its timing. test/playback.py plays the file for 1 to 130 and a few other
-  ranges, at several paces and with `--repeat`. It counts, measures and groups the dots through each
-  whole rest, reads their colors, follows each one through every move, and looks at what a viewer
-  that can't animate would show. It reads the file itself, and no test uses a browser.
+- That moves keep as many groups whole as there's room for, from the outside in, and keep neighbors
+  together on a ring.
+- Writing the SVG and its timing. test/playback.py plays the file for 1 to 130, every move between
+  two numbers up to 24, and a few other ranges and lists, at several paces and with `--repeat`. It
+  counts, measures and groups the dots through each whole rest, reads their colors, follows each one
+  through every move, and looks at what a viewer that can't animate would show. It reads the file
+  itself, and no test uses a browser.
