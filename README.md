@@ -43,7 +43,7 @@ can't write the SVG.
 - With `--interludes`, every even number that two primes add up to is followed by its interlude,
   each time. Without it, none is.
 - Dots join only when the number goes up, as many as it goes up by, and leave only when it goes down.
-- In a move between two pictures of the same product, each dot is given the place that it had.
+- If a number comes twice running, with no interlude between, no dots trade places.
 - Each picture has exactly as many dots as its number, and at each depth as many outlines as its
   factors call for.
 - Places in the same outermost group are given the same color.

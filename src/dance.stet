@@ -127,10 +127,18 @@ pub fn choreograph(count: [Scene]) -> List<Frame> {
   claim result.size == count.size and is_dance(result)
   claim every at in 0..count.size { result[at].picture.scene == count[at] }
 
+  // If a picture comes twice running, each dot keeps its seat.
+  claim every at in 1..count.size {
+    if count[at] == count[at - 1] {
+      every dot, seat in result[at].seats { seat == dot }
+    }
+  }
+
   highest = count.max_by(scene => scene.number) else panic("a count has a scene")
   grid = Grid.reaching(highest.number)
   var frames: List<Frame> = [opening(pictures.draw(count[0], grid))]
   for at in 1..count.size {
+    // Each frame so far shows its own scene, on the grid that they all share.
     invariant every done, frame in frames {
       frame.picture.scene == count[done] and frame.picture.grid == grid
     }
