@@ -11,10 +11,12 @@ None.
 5. In a move, old groups stay together, from the outside in. A product's whole picture counts as a group. First, as many old groups of each depth stay whole on the screen as the new number has room for. Then, of those that land whole in a new group, as many of each depth go on whole into its parts as the parts have room for. An interlude's rings take in whole groups in the same way.
 6. Exactly the numbers asked for are shown, in their order. In each move, exactly as many dots join or leave as the two numbers differ by, never some of each.
 7. A count is refused for its size exactly when the pictures shown, interludes included and counted each time that they're shown, hold more than 1,000,000 dots in all, and a refusal writes nothing.
-8. The same numbers in the same order give the same SVG, however they were asked for. A count that goes up by ones gives the SVG that it always has, byte for byte.
+8. The same numbers in the same order give the same SVG, however they were asked for. Without `--groups-of`, or where it changes no picture, a count gives the SVG that it always has, byte for byte.
+9. With `--groups-of N`, the product picture of every multiple of N is made of groups of exactly N dots.
 
 ## Other rules
-- The largest factor is the outermost ring, and the caption lists the factors from the outside in.
+- The largest factor is the outermost ring, and the caption lists the factors from the outside in. But with `--groups-of N`, a multiple of N has N's factors innermost, and the others around them, each lot largest first.
+- If N isn't prime, each group of N is nested as N's own picture is, which keeps rule 3. So with `--groups-of 6`, 12 is "12 = 2 × 3 × 2", "2 groups of 3 pairs".
 - A prime is always one ring, however small that makes its dots.
 - A prime's caption is like "13 is prime", and the caption of 1 is "1".
 - Nested pairs alternate between across and down, so a power of two is a grid.
@@ -29,7 +31,7 @@ None.
 - A picture rests for half of the pace. Its caption and outlines fade as the dots leave, and the next ones appear once they've arrived.
 - The count ends on its last picture and stays there. With `--repeat`, it cuts straight back to the first.
 - A viewer that can't animate shows the first picture.
-- A number, a step or an item of `--numbers` above 9223372036854775807 can't be read, and is a mistake on the command line.
+- A number, a step, the N of `--groups-of` or an item of `--numbers` above 9223372036854775807 can't be read, and is a mistake on the command line.
 - An allowed count is written in seconds, however far it jumps.
 - A refusal for size comes at once, for any numbers that the command can read. Its one line gives the limit, and suggests smaller numbers or a shorter range. Any other mistake on the command line is reported in its place.
 - If a resting picture's dots are less than one pixel wide, as the file draws them at 1600 by 900, the SVG is written all the same and the exit code is 0. One line on standard error, which begins "dots: warning:", names the first such number, in the order shown, in plain digits. An interlude counts as a picture of its number, so 4096 gets the warning only with `--interludes`.
