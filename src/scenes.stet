@@ -13,7 +13,6 @@ pub type Scene { pub readonly number: Number, pub readonly grouping: Grouping }
   claim if @grouping is :product(factors) {
     primes.product(factors) == @number and every factor in factors { primes.is_prime(factor) }
   }
-  claim if @grouping is :product(factors) { primes.is_largest_first(factors) }
   claim if @grouping is :sum(pair) { @number % 2 == 0 and pair.small <= pair.large }
   claim if @grouping is :sum(pair) {
     pair.small + pair.large == @number
@@ -28,10 +27,40 @@ pub type Scene { pub readonly number: Number, pub readonly grouping: Grouping }
     }
   }
 
-pub fn factored(number: Number) -> Scene {
-  claim result.number == number and result.grouping is :product(_)
+// Whether the innermost factors make groups of `size`. They go largest first, and so do the ones
+// that arrange those groups.
+pub spec fn has_inside(factors: [Int], size: Int) -> Bool {
+  any split in 0..=factors.size {
+    primes.product(factors[split..]) == size
+      and primes.is_largest_first(factors[..split])
+      and primes.is_largest_first(factors[split..])
+  }
+}
 
-  Scene { number, grouping: :product(primes.prime_factors(number)) }
+// A multiple of `group_size` has that on the inside, and any other product goes largest first.
+pub spec fn Scene.is_ordered_for(self, group_size: Number) -> Bool {
+  :product(factors) = @grouping else return true
+  if @number % group_size == 0 {
+    has_inside(factors, group_size)
+  } else {
+    primes.is_largest_first(factors)
+  }
+}
+
+// Groups of 1 are single dots, which gives a number's usual picture.
+pub fn factored(number: Number, group_size: Number = 1) -> Scene {
+  claim result.number == number and result.grouping is :product(_)
+  claim result.is_ordered_for(group_size)
+
+  // No picture changes but those of two groups or more.
+  claim if group_size == 1 or group_size == number or number % group_size != 0 {
+    result.grouping is :product(factors) and primes.is_largest_first(factors)
+  }
+
+  // A size that doesn't divide the number is never factored, since it may be huge.
+  inside = if number % group_size == 0 { group_size } else { 1 }
+  (outer, inner) = (primes.prime_factors(number / inside), primes.prime_factors(inside))
+  Scene { number, grouping: :product(outer + inner) }
 }
 
 // Returns none for an odd number, and for 2, which is no sum of two primes.
@@ -117,11 +146,12 @@ pub fn is_too_big(choice: Choice, has_interludes: Bool) -> Bool {
   false
 }
 
-pub fn count(choice: Choice, has_interludes: Bool) -> List<Scene> {
+pub fn count(choice: Choice, has_interludes: Bool, group_size: Number = 1) -> List<Scene> {
   // Exactly the numbers asked for are shown, in their order.
   claim products(result).size == choice.length()
   claim every at, number in products(result) { number == choice.asked(at) }
   claim result.sum(scene => scene.number) == total_dots(choice, has_interludes)
+  claim every scene in result { scene.is_ordered_for(group_size) }
 
   // No interlude is shown unasked, and none that was asked for is dropped.
   claim every scene in result { has_interludes or scene.grouping is :product(_) }
@@ -136,7 +166,7 @@ pub fn count(choice: Choice, has_interludes: Bool) -> List<Scene> {
     invariant products(scenes).size == at
 
     number = choice.number(at)
-    scenes.push(factored(number))
+    scenes.push(factored(number, group_size))
     if has_interludes and interlude(number) is some(scene) { scenes.push(scene) }
   }
 

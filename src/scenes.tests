@@ -26,6 +26,28 @@ expect factored(12).description() == "3 groups of 2 pairs"
 expect factored(15).description() == "5 rings of 3"
 expect factored(90).description() == "5 groups of 3 groups of 3 pairs"
 
+fn caption(number: Number, group_size: Number) -> Text {
+  scene = factored(number, group_size)
+  "{scene.equation()}, {scene.description()}"
+}
+
+test caption {
+  14, 7  => "14 = 2 × 7, 2 rings of 7"
+  21, 7  => "21 = 3 × 7, 3 rings of 7"
+  42, 7  => "42 = 3 × 2 × 7, 3 groups of 2 rings of 7"
+  98, 7  => "98 = 7 × 2 × 7, 7 groups of 2 rings of 7"
+  12, 6  => "12 = 2 × 3 × 2, 2 groups of 3 pairs"
+  60, 10 => "60 = 3 × 2 × 5 × 2, 3 groups of 2 groups of 5 pairs"
+  7, 7   => "7 is prime, one ring of 7"
+  6, 6   => "6 = 3 × 2, 3 pairs"
+  30, 9  => "30 = 5 × 3 × 2, 5 groups of 3 pairs"
+  1, 7   => "1, one dot"
+}
+
+test "a group size that would be slow to factor is left alone" {
+  expect factored(6, 9223372036854775783) == factored(6)
+}
+
 fn is_range_too_big(first: Number, last: Number, has_interludes: Bool) -> Bool {
   is_too_big(choices.range(first, last), has_interludes)
 }
