@@ -9,20 +9,24 @@ import ./scenes
 import ./svg
 import ./timeline { Pace }
 
+type GroupSize = Int where it >= 2
+
 // Counts with dots that regroup into prime factors. There are three ways to count:
 // - Up from FIRST to LAST, by ones or in steps, as in `dots 7 84 --by 7`.
 // - Down, if LAST is below FIRST, as in `dots 20 1`, also with or without steps.
 // - Through a list, as in `dots --numbers 6,12,24,12`.
+// To show a times table in groups of its own number, try `dots 7 84 --by 7 --groups-of 7`.
 // A count can have at most 1,000,000 dots, added up over all its pictures.
 data Options {
-  first: Number?,      // where to start
-  last: Number?,       // where to stop, if not at FIRST
-  step: Number?,       // go in steps of N, without passing LAST
-  numbers: ListText?,  // show just these, in this order, in place of FIRST and LAST
-  interludes: Bool,    // also split each even number into two prime rings
-  pace: Pace = 4s,     // the time from one picture to the next
-  repeat: Bool,        // start again after the last picture
-  out: cli.File?,      // save the SVG here, instead of printing it
+  first: Number?,         // where to start
+  last: Number?,          // where to stop, if not at FIRST
+  step: Number?,          // go in steps of N, without passing LAST
+  numbers: ListText?,     // show just these, in this order, in place of FIRST and LAST
+  groups_of: GroupSize?,  // draw each multiple of N as groups of N dots
+  interludes: Bool,       // also split each even number into two prime rings
+  pace: Pace = 4s,        // the time from one picture to the next
+  repeat: Bool,           // start again after the last picture
+  out: cli.File?,         // save the SVG here, instead of printing it
 }
   where numbers is none or first is none, "--numbers can't be used with FIRST or LAST",
     numbers is none or step is none, "--numbers can't be used with --by",
@@ -35,6 +39,7 @@ Options is cli.Cli {
   last as "LAST",
   step as "--by N",
   numbers as "--numbers LIST",
+  groups_of as "--groups-of N",
   interludes as "-i --interludes",
   out as "-o --out"
 }
@@ -45,17 +50,20 @@ fn Options.choice(self) -> Choice {
   choices.range(first, @last else first, @step else 1)
 }
 
+fn Options.group_size(self) -> Number { @groups_of else 1 }
+
 // What's written is the count that the command line asked for.
 claim before svg.write(frames, pace, repeats, _) {
   any cli.read<Options>(_, _, _, _, _) returned options {
-    frames.map(frame => frame.picture.scene) == scenes.count(options.choice(), options.interludes)
+    frames.map(frame => frame.picture.scene)
+        == scenes.count(options.choice(), options.interludes, options.group_size())
       and pace == options.pace
       and repeats == options.repeat
   }
 }
 
 // No time or memory goes into listing or drawing a count that's too big.
-claim before scenes.count(choice, has_interludes) {
+claim before scenes.count(choice, has_interludes, _) {
   scenes.total_dots(choice, has_interludes) <= 1_000_000
 }
 
@@ -95,7 +103,7 @@ fn main() -> u8 {
   choice = options.choice()
   if scenes.is_too_big(choice, options.interludes) { return refuse_size() }
 
-  count = scenes.count(choice, options.interludes)
+  count = scenes.count(choice, options.interludes, options.group_size())
   frames = dance.choreograph(count)
   io.save_or_print(
     options.out?.path(),

@@ -21,13 +21,14 @@ test "one picture is still, and a range plays once unless it's told to repeat" w
   })
 }
 
+fn captions(svg: Str) -> List<Text> {
+  lines = svg.lines().filter(line => line.contains(`y="810"`))
+  lines.filter_map(line => "{try line.trim_suffix("</text>").cut_last('>').1}")
+}
+
 // Returns the number at the start of each picture's caption.
 fn numbers_shown(svg: Str) -> List<Int> {
-  captions = svg.lines().filter(line => line.contains(`y="810"`))
-  captions.filter_map(line => {
-    caption = try line.trim_suffix("</text>").cut_last('>').1
-    caption.cut(' ').0.to_int()
-  })
+  captions(svg).filter_map(caption => caption.cut(' ').0.to_int())
 }
 
 table Lesson     | arguments: Str              | numbers: List<Int> {
@@ -65,6 +66,47 @@ test "the same numbers give the same SVG, however they were asked for" with scen
   })
 }
 
+table TimesTable | arguments: Str                            | captions: List<Text> {
+  downward       | "12 9 --groups-of 3 --interludes"         | ["12 = 2 × 2 × 3", "12 = 5 + 7", "11 is prime", "10 = 5 × 2", "10 = 5 + 5", "9 = 3 × 3"]
+  list           | "--numbers 12,6,8 --groups-of 6 --repeat" | ["12 = 2 × 3 × 2", "6 = 3 × 2", "8 = 2 × 2 × 2"]
+  still          | "14 --groups-of 7"                        | ["14 = 2 × 7"]
+  by_alone       | "7 21 --by 7"                             | ["7 is prime", "14 = 7 × 2", "21 = 7 × 3"]
+}
+
+test "--groups-of puts its number inside its multiples, in every way to count" with scenarios {
+  lesson = each(TimesTable.all)
+  with_tool(() => {
+    expect run_command("{lesson.arguments} --out table.svg") == CommandResult {}
+    expect read_file("table.svg").map(saved => captions(saved)) == lesson.captions
+  })
+}
+
+test "the seven times table is one to twelve rings of 7" with scenarios {
+  with_tool(() => {
+    expect run_command("7 84 --by 7 --groups-of 7 --out sevens.svg") == CommandResult {}
+    saved = read_file("sevens.svg") else panic("nothing was saved")
+    expect numbers_shown(saved) == List.filled_by(12, at => 7 * (at + 1))
+    expect saved.count(">one ring of 7<") == 1 and saved.count(" rings of 7<") == 11
+  })
+}
+
+table NoChange      | arguments: Str               | group_size: Int {
+  already_inside    | "15"                         | 3
+  pairs             | "1 40 --interludes"          | 2
+  only_itself       | "--numbers 3,4 --interludes" | 3
+  itself_nested     | "59 1"                       | 30
+  slowest_to_factor | "6"                          | 9223372036854775783
+  largest           | "1 14"                       | 9223372036854775807
+}
+
+test "where --groups-of changes no picture, it doesn't change the SVG" with scenarios {
+  row = each(NoChange.all)
+  with_tool(() => {
+    stdout = run_command(row.arguments).stdout
+    expect run_command("{row.arguments} --groups-of {row.group_size}") == CommandResult { stdout }
+  })
+}
+
 test "--out saves what would have been printed" with scenarios {
   with_tool(() => {
     expect run_command("1 9 -i --out count.svg") == CommandResult {}
@@ -83,36 +125,44 @@ test "a file that can't be saved is reported" with scenarios {
 
 const bad_item = "--numbers: an item isn't a whole number from 1"
 
-table Mistake    | arguments: Str                  | message: Str {
-  no_range       | ""                              | "FIRST or --numbers is needed"
-  zero           | "0 5"                           | "FIRST"
-  negative       | "-3 5"                          | "FIRST"
-  not_a_number   | "1 ten"                         | "LAST"
-  no_time        | "1 5 --pace 0s"                 | "more than 0s"
-  big_no_time    | "2000000 --pace 0s"             | "more than 0s"
-  unreadable     | "9223372036854775808"           | "FIRST is out of range"
-  zero_step      | "1 9 --by 0"                    | "--by must be at least 1"
-  step_back      | "9 1 --by -2"                   | "--by must be at least 1"
-  half_step      | "1 9 --by 1.5"                  | "--by has to be an integer"
-  no_step        | "1 9 --by"                      | "--by needs a value"
-  no_last        | "7 --by 1"                      | "--by needs a LAST"
-  big_no_last    | "2000000 --by 7"                | "--by needs a LAST"
-  only_a_step    | "--by 7"                        | "FIRST or --numbers is needed"
-  no_list        | "--numbers"                     | "--numbers needs a value"
-  empty_list     | "--numbers ''"                  | "--numbers: the list is empty"
-  blank_list     | "--numbers ' '"                 | "--numbers: the list is empty"
-  empty_item     | "--numbers 6,,12"               | "--numbers: an item is empty"
-  blank_item     | "--numbers '6, ,12'"            | "--numbers: an item is empty"
-  first_comma    | "--numbers ,6"                  | "--numbers: an item is empty"
-  last_comma     | "--numbers 6,"                  | "--numbers: an item is empty"
-  zero_item      | "--numbers 6,0"                 | bad_item
-  minus_item     | "--numbers -6,12"               | bad_item
-  half_item      | "--numbers 1.5"                 | bad_item
-  no_comma       | "--numbers '6 12'"              | bad_item
-  big_and_word   | "--numbers 2000000,ten"         | bad_item
-  huge_item      | "--numbers 9223372036854775808" | bad_item
-  list_and_first | "3 --numbers 6,12"              | "--numbers can't be used with FIRST"
-  list_and_step  | "--numbers 6,12 --by 1"         | "--numbers can't be used with --by"
+table Mistake     | arguments: Str                      | message: Str {
+  no_range        | ""                                  | "FIRST or --numbers is needed"
+  zero            | "0 5"                               | "FIRST"
+  negative        | "-3 5"                              | "FIRST"
+  not_a_number    | "1 ten"                             | "LAST"
+  no_time         | "1 5 --pace 0s"                     | "more than 0s"
+  big_no_time     | "2000000 --pace 0s"                 | "more than 0s"
+  unreadable      | "9223372036854775808"               | "FIRST is out of range"
+  zero_step       | "1 9 --by 0"                        | "--by must be at least 1"
+  step_back       | "9 1 --by -2"                       | "--by must be at least 1"
+  half_step       | "1 9 --by 1.5"                      | "--by has to be an integer"
+  no_step         | "1 9 --by"                          | "--by needs a value"
+  no_last         | "7 --by 1"                          | "--by needs a LAST"
+  big_no_last     | "2000000 --by 7"                    | "--by needs a LAST"
+  only_a_step     | "--by 7"                            | "FIRST or --numbers is needed"
+  no_list         | "--numbers"                         | "--numbers needs a value"
+  empty_list      | "--numbers ''"                      | "--numbers: the list is empty"
+  blank_list      | "--numbers ' '"                     | "--numbers: the list is empty"
+  empty_item      | "--numbers 6,,12"                   | "--numbers: an item is empty"
+  blank_item      | "--numbers '6, ,12'"                | "--numbers: an item is empty"
+  first_comma     | "--numbers ,6"                      | "--numbers: an item is empty"
+  last_comma      | "--numbers 6,"                      | "--numbers: an item is empty"
+  zero_item       | "--numbers 6,0"                     | bad_item
+  minus_item      | "--numbers -6,12"                   | bad_item
+  half_item       | "--numbers 1.5"                     | bad_item
+  no_comma        | "--numbers '6 12'"                  | bad_item
+  big_and_word    | "--numbers 2000000,ten"             | bad_item
+  huge_item       | "--numbers 9223372036854775808"     | bad_item
+  list_and_first  | "3 --numbers 6,12"                  | "--numbers can't be used with FIRST"
+  list_and_step   | "--numbers 6,12 --by 1"             | "--numbers can't be used with --by"
+  groups_of_one   | "1 12 --groups-of 1"                | "--groups-of must be at least 2"
+  empty_groups    | "1 12 --groups-of 0"                | "--groups-of must be at least 2"
+  minus_groups    | "1 12 --groups-of -7"               | "--groups-of must be at least 2"
+  half_groups     | "1 12 --groups-of 2.5"              | "--groups-of has to be an integer"
+  blank_groups    | "1 12 --groups-of ''"               | "--groups-of has to be an integer"
+  big_word_groups | "2000000 --groups-of ten"           | "--groups-of has to be an integer"
+  huge_groups     | "6 --groups-of 9223372036854775808" | "--groups-of is out of range"
+  no_group_size   | "1 12 --groups-of"                  | "--groups-of needs a value"
 }
 
 test "a mistake on the command line is named, and nothing is drawn" with scenarios {
@@ -137,6 +187,8 @@ table TooBig        | arguments: Str {
   range             | "1 1414"
   by_its_interludes | "1 1155 --interludes"
   at_any_pace       | "1 1414 --pace 1ms --repeat"
+  in_groups         | "1 1414 --groups-of 7"
+  one_huge_group    | "9223372036854775783 --groups-of 9223372036854775783"
   held_key          | "1000000000"
   long_range        | "1 100000"
   longest_range     | "1 9223372036854775807"
@@ -174,6 +226,12 @@ test "--help gives the limit" with scenarios {
 test "--help shows the three ways to count" with scenarios {
   example = each("dots 7 84 --by 7", "dots 20 1", "dots --numbers 6,12,24,12")
   with_tool(() => { expect run_command("--help").stdout.contains(example) })
+}
+
+test "--help explains --groups-of" with scenarios {
+  with_tool(() => {
+    expect run_command("--help").stdout.contains("draw each multiple of N as groups of N dots")
+  })
 }
 
 fn warning(number: Int) -> Text {
