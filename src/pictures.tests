@@ -7,15 +7,24 @@ test "the check finds dots that touch, wherever they are in the list" {
   expect any_touch([a, far, a], 1)
 }
 
+fn check_fills_stage(scene: Scene) {
+  picture = draw(scene, Grid.reaching(scene.number))
+  units = picture.grid.units_per_pixel
+  heights = picture.dots.map(dot => dot.y).sorted()
+  widths = picture.dots.map(dot => dot.x).sorted()
+  height = heights[scene.number - 1] - heights[0] + 2 * picture.radius
+  width = widths[scene.number - 1] - widths[0] + 2 * picture.radius
+  expect picture.radius == 70 * units or height > 500 * units or width > 1200 * units
+}
+
 test "every picture up to 600 passes the check and fills the stage, on its coarsest grid" {
-  for scene in scenes.count(choices.range(1, 600), true) {
-    picture = draw(scene, Grid.reaching(scene.number))
-    units = picture.grid.units_per_pixel
-    heights = picture.dots.map(dot => dot.y).sorted()
-    widths = picture.dots.map(dot => dot.x).sorted()
-    height = heights[scene.number - 1] - heights[0] + 2 * picture.radius
-    width = widths[scene.number - 1] - widths[0] + 2 * picture.radius
-    expect picture.radius == 70 * units or height > 500 * units or width > 1200 * units
+  for scene in scenes.count(choices.range(1, 600), true) { check_fills_stage(scene) }
+}
+
+test "and so does each of those in groups of any size" {
+  set_time_limit(120s)
+  for size in 2..=300 {
+    for count in 2..=600 / size { check_fills_stage(scenes.factored(count * size, size)) }
   }
 }
 

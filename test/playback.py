@@ -42,6 +42,13 @@ def factors_of(number):
     return []
 
 
+def nesting_of(number, groups_of):
+    """The groups are arranged as that many dots would be, and each looks like its own number."""
+    if groups_of and number % groups_of == 0:
+        return factors_of(number // groups_of) + factors_of(groups_of)
+    return factors_of(number)
+
+
 def description_of(factors):
     if len(factors) <= 1:
         return "one dot" if not factors else "one pair" if factors == [2] else f"one ring of {factors[0]}"
@@ -179,7 +186,7 @@ def check_captions_fit(root, lines):
     assert bottom <= height, "a caption runs off the bottom"
 
 
-def check_picture(root, view, number, pair):
+def check_picture(root, view, number, pair, groups_of):
     [scene] = [each for each in root.findall(SCENES) if view(each, "opacity") != "0"]
     assert view(scene, "opacity") == "1"
 
@@ -218,7 +225,11 @@ def check_picture(root, view, number, pair):
             check_ring([{dot} for dot in group], dots)
         return Picture(dots, colors, groups)
 
-    factors = factors_of(number)
+    if groups_of and number % groups_of == 0:
+        members = [dot for group in [set(dots)] + groups if len(group) == groups_of for dot in group]
+        assert sorted(members) == sorted(dots), "a dot isn't in one of the table's groups"
+
+    factors = nesting_of(number, groups_of)
     check_nesting(set(dots), factors, groups, dots)
     assert description.text == description_of(factors)
     if len(factors) > 1:
@@ -328,7 +339,7 @@ def check_list(numbers, **options):
     check_run(["--numbers", ",".join(map(str, numbers))], numbers, **options)
 
 
-def check_run(arguments, numbers, interludes, pace=None, repeat=False):
+def check_run(arguments, numbers, interludes, pace=None, repeat=False, groups_of=None):
     expected = []
     for number in numbers:
         expected.append((number, None))
@@ -338,17 +349,18 @@ def check_run(arguments, numbers, interludes, pace=None, repeat=False):
 
     command = [os.environ["PROGRAM"], *arguments] + ["--interludes"] * interludes
     command += ["--repeat"] * repeat + (["--pace", f"{pace}s"] if pace else [])
+    command += ["--groups-of", str(groups_of)] if groups_of else []
     root = ElementTree.fromstring(subprocess.check_output(command))
     assert len(root.findall(SCENES)) == len(expected)
 
     # Each picture rests for the first half of its pace, and the last rest ends the count.
     length = len(expected) - 0.5
     check_clocks(root, length * (pace or 4), repeat)
-    check_picture(root, unanimated, *expected[0])
+    check_picture(root, unanimated, *expected[0], groups_of)
     pictures = []
     for index, (number, pair) in enumerate(expected):
         print("checking", number, pair or "")
-        picture = check_picture(root, steady(index, index + 0.5, length), number, pair)
+        picture = check_picture(root, steady(index, index + 0.5, length), number, pair, groups_of)
         if pictures:
             check_regrouping(pictures[-1], picture)
             assert expected[index - 1] != (number, pair) or picture == pictures[-1], "dots don't stay still"
@@ -396,6 +408,13 @@ for start in range(1, 25):
     check_list(there_and_back, interludes=False)
     check_list(there_and_back, interludes=True)
 
+for table in range(2, 13):
+    check_count(table, 12 * table, by=table, interludes=False, groups_of=table)
+check_count(12, 9, interludes=True, groups_of=3)
+check_count(1, 60, interludes=False, groups_of=3)
+check_count(84, 7, by=7, interludes=True, pace=2.5, repeat=True, groups_of=7)
+check_list([30, 30, 120, 1, 60, 15, 50, 240], interludes=False, groups_of=15)
+
 assert [number for number in range(1800, 1870) if check_warning(number)] == [1861, 1867]
 assert check_warning(1840, 1880) == 1861
 assert check_warning(1868, 1858) == 1867
@@ -403,3 +422,5 @@ assert check_warning("--numbers", "2,10000,1871,1861") == 1871
 assert check_warning(4096) is None
 assert check_warning(4096, "--interludes") == 4096
 assert check_warning(2 * 1861) == 2 * 1861
+assert check_warning(1814) is None and check_warning(1814, "--groups-of", 907) == 1814
+assert check_warning(2022) == 2022 and check_warning(2022, "--groups-of", 337) is None
