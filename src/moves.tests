@@ -128,9 +128,10 @@ fn check_outside_in(from: Scene, to: Scene) {
 }
 
 // Checks the move between two products, and the move from the first one's interlude.
-fn check_jump(from: primes.Number, to: primes.Number) {
-  check_outside_in(scenes.factored(from), scenes.factored(to))
-  if scenes.interlude(from) is some(rings) { check_outside_in(rings, scenes.factored(to)) }
+fn check_jump(from: primes.Number, to: primes.Number, group_size: primes.Number = 1) {
+  goal = scenes.factored(to, group_size)
+  check_outside_in(scenes.factored(from, group_size), goal)
+  if scenes.interlude(from) is some(rings) { check_outside_in(rings, goal) }
 }
 
 test "old groups stay together from the outside in, between any two numbers up to 64" {
@@ -143,6 +144,33 @@ test "old groups stay together from the outside in, between any two numbers up t
 test "and they do in jumps picked from higher numbers" (from: Higher, to: Higher) {
   set_time_limit(120s)
   check_jump(from, to)
+}
+
+type Factor = Int where 2 <= it <= 38  // Two of these multiply to no more than a Higher.
+type Other = Int where 1 <= it <= 1500
+
+test "and to and from a times table's pictures" (count: Factor, size: Factor, other: Other) {
+  set_time_limit(120s)
+  multiple = count * size
+  check_jump(multiple, other, size)
+  check_jump(other, multiple, size)
+  if scenes.interlude(multiple) is some(rings) {
+    check_outside_in(scenes.factored(multiple, size), rings)
+  }
+}
+
+test "between two multiples, each of a times table's groups stays whole or leaves whole" {
+  set_time_limit(120s)
+  for size in 2..=12 {
+    for from in 1..=12 {
+      for to in 1..=12 {
+        seats = seats_between(scenes.factored(from * size, size), scenes.factored(to * size, size))
+        for group in seats[..min(from, to) * size].chunks(size) {
+          expect group.all(seat => seat / size == group[0] / size)
+        }
+      }
+    }
+  }
 }
 
 test "from 4 to 8 the old four becomes one half of the eight" {
