@@ -15,7 +15,7 @@ expect_circles 999999 1 999999 --by 999998
 expect_circles 999983 --numbers 999983,4 --interludes
 expect_circles 1413 1413 1
 
-# This is the slowest that we know of. A ring of pairs is shared out through 18 levels of halves.
+# This is among the slowest. A ring of pairs is shared out through 18 levels of halves.
 expect_circles 524288 --numbers 475702,524288
 
 # One large picture, and then 50,000 small ones.

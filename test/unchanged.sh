@@ -19,6 +19,14 @@ expect_hash 8a6b5e695a0d7a6e 12 40 --interludes --pace 2.5s --repeat
 expect_hash 13a7fef817a40407 1858 1868
 expect_hash 65b5ee99a4a54d08 20013 20015 --interludes
 
+# These are from the program as it was before --groups-of.
+expect_hash 90d5b136375a33e5 7 84 --by 7
+expect_hash 93321649ceb28ebf 200 1 --interludes
+expect_hash 683102b0d3870f3d --numbers 6,24,12,8,15,12
+
 # These are from the files that the owner gave.
 expect_hash 1ed23b9f499467ae --numbers "3, 4" --interludes
 expect_hash 7c4595d6104a474b 5 9223372036854775807 --by 9223372036854775807
+expect_hash 5c63ff49f91f86b0 15 --groups-of 3
+expect_hash 1ed23b9f499467ae --numbers 3,4 --interludes --groups-of 3
+expect_hash 8052a646c9c210ac 6 --groups-of 9223372036854775783
