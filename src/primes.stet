@@ -12,6 +12,12 @@ pub spec fn product(factors: [Int]) -> Int {
   if factors.size == 0 { 1 } else { factors[0] * product(factors[1..]) }
 }
 
+pub proof fn products_multiply(outer: [Int], inner: [Int]) {
+  claim product(outer + inner) == product(outer) * product(inner)
+
+  if outer.size > 0 { products_multiply(outer[1..], inner) }
+}
+
 pub spec fn is_largest_first(factors: [Int]) -> Bool {
   every at in 1..factors.size { factors[at - 1] >= factors[at] }
 }

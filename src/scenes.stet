@@ -37,10 +37,10 @@ pub spec fn has_inside(factors: [Int], size: Int) -> Bool {
   }
 }
 
-// A multiple of `group_size` has that on the inside, and any other product goes largest first.
+// A number that makes several groups has their size on the inside. Any other goes largest first.
 pub spec fn Scene.is_ordered_for(self, group_size: Number) -> Bool {
   :product(factors) = @grouping else return true
-  if @number % group_size == 0 {
+  if 1 < group_size < @number and @number % group_size == 0 {
     has_inside(factors, group_size)
   } else {
     primes.is_largest_first(factors)
@@ -52,14 +52,14 @@ pub fn factored(number: Number, group_size: Number = 1) -> Scene {
   claim result.number == number and result.grouping is :product(_)
   claim result.is_ordered_for(group_size)
 
-  // No picture changes but those of two groups or more.
-  claim if group_size == 1 or group_size == number or number % group_size != 0 {
-    result.grouping is :product(factors) and primes.is_largest_first(factors)
-  }
-
   // A size that doesn't divide the number is never factored, since it may be huge.
   inside = if number % group_size == 0 { group_size } else { 1 }
   (outer, inner) = (primes.prime_factors(number / inside), primes.prime_factors(inside))
+  proof primes.products_multiply(outer, inner)
+  prove has_inside(outer + inner, inside) by {
+    prove (outer + inner)[..outer.size] == outer and (outer + inner)[outer.size..] == inner
+  }
+
   Scene { number, grouping: :product(outer + inner) }
 }
 
