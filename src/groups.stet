@@ -32,6 +32,26 @@ pub spec fn size_at(factors: [Int], depth: Int) -> Int {
   primes.product(factors[min(max(depth + 1, 0), factors.size)..])
 }
 
+// Several groups of one size are the groups of some depth that has outlines.
+pub proof fn has_depth_for(scene: Scene, size: primes.Number) {
+  require scene.grouping is :product(_), scene.is_ordered_for(size)
+  require 1 < size < scene.number, scene.number % size == 0
+  claim scene.grouping is :product(factors) and any depth in 0..depth_count(scene) {
+    size_at(factors, depth) == size and count_at(scene, depth) * size == scene.number
+  }
+
+  :product(factors) = scene.grouping else return
+  prove every split in 0..=factors.size {
+    if primes.product(factors[split..]) == size {
+      0 < split < factors.size
+        and size_at(factors, split - 1) == size
+        and count_at(scene, split - 1) * size == scene.number
+    }
+  } by {
+    primes.products_multiply(factors[..split], factors[split..])
+  }
+}
+
 // Returns each seat's group, at a depth that has outlines.
 pub fn membership(scene: Scene, depth: Int) -> List<Int> {
   claim result.size == scene.number

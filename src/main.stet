@@ -50,15 +50,22 @@ fn Options.choice(self) -> Choice {
   choices.range(first, @last else first, @step else 1)
 }
 
-fn Options.group_size(self) -> Number { @groups_of else 1 }
-
 // What's written is the count that the command line asked for.
 claim before svg.write(frames, pace, repeats, _) {
   any cli.read<Options>(_, _, _, _, _) returned options {
     frames.map(frame => frame.picture.scene)
-        == scenes.count(options.choice(), options.interludes, options.group_size())
+        == scenes.count(options.choice(), options.interludes, options.groups_of else 1)
       and pace == options.pace
       and repeats == options.repeat
+  }
+}
+
+// With --groups-of N, the product picture of every multiple of N is made of groups of N dots.
+claim before svg.write(frames, _, _, _) {
+  every cli.read<Options>(_, _, _, _, _) returned options {
+    if options.groups_of is some(size) {
+      every frame in frames { frame.picture.shows_table_of(size) }
+    }
   }
 }
 
@@ -103,8 +110,14 @@ fn main() -> u8 {
   choice = options.choice()
   if scenes.is_too_big(choice, options.interludes) { return refuse_size() }
 
-  count = scenes.count(choice, options.interludes, options.group_size())
+  count = scenes.count(choice, options.interludes, options.groups_of else 1)
   frames = dance.choreograph(count)
+  if options.groups_of is some(size) {
+    prove every frame in frames { frame.picture.shows_table_of(size) } by {
+      pictures.order_shows_table(frame.picture, size)
+    }
+  }
+
   io.save_or_print(
     options.out?.path(),
     add => svg.write(frames, options.pace, options.repeat, add),

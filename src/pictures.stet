@@ -55,6 +55,30 @@ pub type Picture {
     every shape in layer { stays_on_stage(shape, @grid) }
   }
 
+// Whether the picture is one group of `size` dots, or has outlines that each go around that many.
+pub spec fn Picture.is_in_groups_of(self, size: Number) -> Bool {
+  @dots.size == size or any layer in @layers {
+    layer.size * size == @dots.size and every seat, dot in @dots {
+      seat / size < layer.size and layer[seat / size].covers_disc(dot, @radius)
+    }
+  }
+}
+
+pub spec fn Picture.shows_table_of(self, size: Number) -> Bool {
+  @scene.grouping is :sum(_) or @scene.number % size != 0 or @is_in_groups_of(size)
+}
+
+// The harm that a wrong order of factors would do: a multiple of seven with no sevens to point at.
+pub proof fn order_shows_table(picture: Picture, size: Number) {
+  require size >= 2, picture.scene.is_ordered_for(size)
+  claim picture.shows_table_of(size)
+
+  scene = picture.scene
+  if scene.grouping is :product(_) and size < scene.number and scene.number % size == 0 {
+    groups.has_depth_for(scene, size)
+  }
+}
+
 // Whether the dots are less than one pixel wide.
 pub fn Picture.has_tiny_dots(self) -> Bool { 2 * @radius < @grid.units_per_pixel }
 
