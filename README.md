@@ -21,6 +21,15 @@ Dots keep their old group's color as they travel, so you can see the groups stay
 the new dots join in dark ink. Going down, the spare ones shrink away where they sat. So from 4 to 8
 the old four becomes one half of the eight, and from 12 to 8 one whole group of four leaves.
 
+To show a times table as groups of its own number, add `--groups-of`:
+
+    out/dots 7 84 --by 7 --groups-of 7 --out sevens.svg  # one seven, two sevens, three sevens
+
+With `--groups-of N`, each multiple of N is drawn as groups of N dots, arranged as that many single
+dots would be. So 14 is "2 × 7", two rings of 7, and 42 is "3 × 2 × 7". N is a whole number from 2
+up. If it isn't prime, each group is nested like N's own picture, so 12 in groups of 6 is
+"2 × 3 × 2". N itself, other numbers and interludes look as usual. It works with every way to count.
+
 A count can have at most 1,000,000 dots, added up over all the pictures shown, interludes included.
 That's 1 to 1,413, or 1 to 1,154 with interludes. A bigger one is refused at once. The file grows
 with the dots: with interludes, 1 to 100 is 1.4 MB and 1 to 1,000 is 130 MB. A screen gives out
@@ -35,7 +44,11 @@ can't write the SVG.
 
 ## How sure it is
 **Proved**
-- The factors that a picture is built from are primes, largest first, and multiply to its number.
+- The factors that a picture is built from are primes, and multiply to its number. They go largest
+  first, except in a multiple of the N of `--groups-of`. That has N's factors innermost and the
+  others around them, each lot largest first.
+- Once `--groups-of N` has been read, the product picture of every multiple of N is made of groups of
+  exactly N dots. That each group's dots lie inside its outline is checked on every run, as below.
 - An interlude's two numbers are primes that add up to its number, smaller first, and no such pair
   is closer.
 - Once the command line has been read, exactly the numbers asked for are shown, in their order. A
@@ -65,20 +78,22 @@ The proofs and checks cover the pictures, the pace and `--repeat` as they're han
 writer. They say nothing of the file that it writes, including which color each circle gets.
 
 **Only tested**
-- That the layout passes those checks: every picture up to 1,000, and a few up to 1,000,000.
+- That the layout passes those checks: every picture up to 1,000, and a few up to 1,000,000. With
+  `--groups-of`, every picture up to 600 in groups of any size, and a few of the largest.
 - That rings are round and evenly spaced, and that pictures are sized to fill the screen.
 - That the captions match the pictures, and fit on the screen.
-- Reading the range or the list from the command line, and what's said of each mistake.
-- That the same numbers give the same SVG however they're asked for, and that counts up by ones give
-  the files that they always have.
-- That the farthest jumps are written without a long wait. The slowest that we know takes 8 seconds.
+- Reading the range, the list or `--groups-of` from the command line, and what's said of each mistake.
+- That the same numbers give the same SVG however they're asked for, and that counts give the files
+  that they always have without `--groups-of`, or where it changes no picture.
+- That the farthest jumps are written without a long wait. The slowest that we know takes 12 seconds.
 - That a refusal comes at once, and what it says.
 - That the warning comes just when the file has dots under a pixel wide, and names the first number.
 - That up to 337 groups all get different colors.
 - That moves keep as many groups whole as there's room for, from the outside in, and keep neighbors
   together on a ring.
+- That a times table's groups stay whole from one multiple's product to another's, up to 12 × 12.
 - Writing the SVG and its timing. test/playback.py plays the file for 1 to 130, every move between
-  two numbers up to 24, and a few other ranges and lists, at several paces and with `--repeat`. It
-  counts, measures and groups the dots through each whole rest, reads their colors, follows each one
-  through every move, and looks at what a viewer that can't animate would show. It reads the file
-  itself, and no test uses a browser.
+  two numbers up to 24, the times tables up to 12, and a few other ranges and lists, at several
+  paces and with `--repeat`. It counts, measures and groups the dots through each whole rest, reads
+  their colors, follows each one through every move, and looks at what a viewer that can't animate
+  would show. It reads the file itself, and no test uses a browser.
