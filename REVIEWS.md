@@ -36,3 +36,46 @@ The owner has since settled all five, and NOTES.md has the rules.
 5. **Should Ctrl-C clean up?** Stopping `--out x.svg` partway keeps the old x.svg, but leaves a hidden
    `.x.svg.….saving~` beside it (114 MB in our try) until the next save of that name. That's how
    Stet's library saves. The program could catch the signal and remove it.
+
+## 2027-01-08: second review, after steps, lists and `--groups-of`
+One bug found, in numbers far beyond a classroom's. None found in the new options.
+
+### The bug: in Chromium, a very large number's dots pile up on a line
+- **Input.** `dots 400000 --out a.svg`, opened in Chromium 156. This shows it, in about a minute:
+  `chromium --headless --screenshot=a.png --window-size=1000,650 a.svg`.
+- **Right answer.** Five alike groups, each holding its own dots. The count is within the limit, and
+  SPEC.md says that no resting dots overlap, and that the nesting matches the factors exactly.
+- **What it did.** The outlines and the caption are right. But the dots that belong to the right of
+  x = 839, out of 1600, are drawn on top of each other on that upright line. That's 46% of them, and
+  the upper right group is left empty. The run exits with 0. It warns that the dots are too small to
+  see, but the line is plain to see. The positions in the file are right, so no test notices.
+- **How far it goes.** 300000 has a short line, and 250000 looks right. A high-density screen gets it
+  sooner: with `--force-device-scale-factor=2`, 200000 is as bad as 400000.
+- **Small pictures in the same count** seem to suffer too. With `--numbers 8,499979`, the 8 shows as
+  four dots. That was seen in a copy of the file with the later dots cut out, so that it would open.
+
+### What was tried
+- **The given cases,** and some 75 odd command lines: the edges of `--by`, `--numbers`, `--groups-of`
+  and the limit, signs, spaces, line breaks, repeated options, two mistakes at once, and bad `--out`s.
+- **Moves.** test/playback.py's checks passed on 7,058 random jumps up to 300, with and without
+  `--groups-of` and interludes. A separate checker followed 63,000 moves up to 1,500. A table's groups
+  always stayed whole between two multiples, including every step of the tables up to 24 × 40.
+- **`--groups-of`.** 3,000 random pictures up to 12,000 had the right number of dots, and warned just
+  when they should. 300 ranges gave the same file as their lists, and as without the option wherever
+  it changed no caption. Pictures from the tables of 3, 7, 10 and 12 looked right in Chromium.
+- **The largest inputs.** None of 385 lists near the limit panicked. The slowest took 13 seconds.
+
+### For the owner to decide
+1. **May the files of very large numbers change?** The bug can't be mended while every count stays
+   the same, byte for byte (rule 8 in NOTES.md). Such files barely open anyway: Chromium without a GPU
+   gave no screenshot of `dots 1000000` in 3 minutes, or of `--numbers 14,300007 -i` in 5.
+2. **Should `--numbers` refuse an item with a leading zero?** A teacher who types thousands with a
+   comma, as in `--numbers "512, 1,024, 2,048"`, gets 512, 1, 24, 2 and 48, with no message.
+   `--numbers 1,000` is refused, but only because its second item is 0.
+3. **Should an option that's given twice be a mistake?** The last one wins, with no message. So
+   `--numbers 6,12 --numbers 24` shows only 24, and `--groups-of 1 --groups-of 7` is accepted.
+4. **Should the caption name N when N isn't prime?** With `--groups-of 10`, 40 is
+   "40 = 2 × 2 × 5 × 2", "2 groups of 2 groups of 5 pairs". The four tens are there to point at, but
+   no words say ten. NOTES.md has this as a rule, and it affects the tables of 4, 6, 8, 9, 10 and 12.
+5. **Does a scattered ring matter?** The gap in NOTES.md is real, but only one of those 63,000 moves
+   had it: `--numbers 232,220 --groups-of 29`, where one dot is parted from its run. We'd leave it.
