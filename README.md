@@ -43,25 +43,30 @@ It exits with 2 for a mistake on the command line, such as a count that's too bi
 can't write the SVG.
 
 ## How sure it is
+The proofs and checks start once the command line has been read. They cover the pictures, the pace
+and `--repeat` as they're handed to the SVG writer. They say nothing of what it puts in the file,
+including each circle's color, or of how a browser draws that. Chromium is known to pile up the dots
+of numbers in the hundreds of thousands (see REVIEWS.md).
+
 **Proved**
-- The factors that a picture is built from are primes, and multiply to its number. They go largest
-  first, except in a multiple of the N of `--groups-of`. That has N's factors innermost and the
-  others around them, each lot largest first.
-- Once `--groups-of N` has been read, the product picture of every multiple of N is made of groups of
-  exactly N dots. That each group's dots lie inside its outline is checked on every run, as below.
-- An interlude's two numbers are primes that add up to its number, smaller first, and no such pair
-  is closer.
-- Once the command line has been read, exactly the numbers asked for are shown, in their order. A
-  range never passes LAST, and doesn't stop while it has room for another step.
-- With `--interludes`, every even number that two primes add up to is followed by its interlude,
-  each time. Without it, none is.
-- Dots join only when the number goes up, as many as it goes up by, and leave only when it goes down.
-- If a number comes twice running, with no interlude between, no dots trade places.
+- Exactly the numbers asked for are shown, in their order. A range never passes LAST, and doesn't
+  stop while it has room for another step.
 - Each picture has exactly as many dots as its number, and at each depth as many outlines as its
   factors call for.
-- Places in the same outermost group are given the same color.
-- Once the command line has been read, a count is refused exactly when its pictures would hold more
-  than 1,000,000 dots. A refused count is never drawn, no SVG is printed, and no file is touched.
+- A picture's factors are primes that multiply to its number.
+- Factors go largest first, from the outside in. But with `--groups-of N`, a multiple of N has N's
+  factors last, and each of the two lots goes largest first.
+- With `--groups-of N`, every multiple of N is made of groups of exactly N dots, except in its
+  interlude. That the dots lie inside their outlines is checked on every run, as below.
+- With `--interludes`, every even number that two primes add up to is followed by its interlude,
+  each time. Without it, none is.
+- An interlude's two numbers are primes that add up to its number, smaller first, and no such pair
+  is closer.
+- Dots join only when the number goes up, as many as it goes up by, and leave only when it goes down.
+- If a number comes twice running, with no interlude between, no dots trade places.
+- Resting dots in the same outermost group are given the same color.
+- A count is refused for its size exactly when its pictures would hold more than 1,000,000 dots.
+  Then nothing is drawn, no SVG is printed, and no file is touched.
 - A run warns of tiny dots once at most, and only after its SVG has been written.
 
 **Checked on every run,** after rounding, by checks that are proved to miss nothing. The program
@@ -73,9 +78,6 @@ stops, and writes nothing, if one fails.
 - After each move, every place in the picture has exactly one dot.
 
 Outlines are checked to a tenth of a pixel or finer, on a screen of 1600 by 900.
-
-The proofs and checks cover the pictures, the pace and `--repeat` as they're handed to the SVG
-writer. They say nothing of the file that it writes, including which color each circle gets.
 
 **Only tested**
 - That the layout passes those checks: every picture up to 1,000, and a few up to 1,000,000. With
@@ -90,7 +92,7 @@ writer. They say nothing of the file that it writes, including which color each 
 - That the warning comes just when the file has dots under a pixel wide, and names the first number.
 - That up to 337 groups all get different colors.
 - That moves keep as many groups whole as there's room for, from the outside in, and keep neighbors
-  together on a ring.
+  together on a ring. Rarely, two separate pieces of a broken ring land in one group.
 - That a times table's groups stay whole from one multiple's product to another's, up to 12 × 12.
 - Writing the SVG and its timing. test/playback.py plays the file for 1 to 130, every move between
   two numbers up to 24, the times tables up to 12, and a few other ranges and lists, at several
