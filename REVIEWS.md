@@ -79,3 +79,49 @@ One bug found, in numbers far beyond a classroom's. None found in the new option
    no words say ten. NOTES.md has this as a rule, and it affects the tables of 4, 6, 8, 9, 10 and 12.
 5. **Does a scattered ring matter?** The gap in NOTES.md is real, but only one of those 63,000 moves
    had it: `--numbers 232,220 --groups-of 29`, where one dot is parted from its run. We'd leave it.
+
+## 2027-01-08: third review, of how counts play in real time
+One bug found, in short counts that reach the thousands. None found in the pictures or the moves.
+
+### The bug: a short count with 10,000 in it freezes Chromium, and skips pictures
+- **Input.** `dots --numbers 10000,1000,100,10,1 --out a.svg`, as for a lesson on place value. Open
+  it in Chromium 156, and let it play. To time the freeze, run
+  `chromium --headless --screenshot=a.png --window-size=1000,650 a.svg`, which takes 50 seconds.
+- **Right answer.** The five pictures in turn, in 18 seconds. Rule 6 in NOTES.md says that exactly
+  the numbers asked for are shown. The count has about 1% of the dots that are allowed, and its dots
+  are big enough to see. README.md says that it may play jerkily, but not that numbers go missing.
+- **What it did.** It exited with 0, and gave no warning. In a recording of the screen, the window was
+  blank for 6 seconds, and stuck on 10000 for 30 more. Then it showed 10 for half a second, and ended
+  on 1. **1000 and 100 never appeared.** The times vary, but each of three plays lost those two.
+- **Going up, too.** `--numbers 10,100,1000,10000,1000,100,10` froze for 27 seconds, and never showed
+  10000 at rest, nor the two pictures after it. `--numbers 1,10,100,1000,10000` froze for 16 to 28.
+- **How far it goes.** `--numbers 1000,100,10,1` plays well. Doubling up to 4096 stalls for up to 4
+  seconds. `1000 10000 --by 1000` lost eight of its ten pictures, and `--numbers 6,15,100000` hadn't
+  opened after 7 minutes. Those last two warn, but only of tiny dots.
+- **It isn't the number of dots alone.** The still `dots 20000` gives a screenshot in 2 seconds.
+  `--numbers 20000,20000`, in which no dot moves, gave none in 100. A copy of that file, edited to
+  draw the same dots another way, took 2. We didn't try such a copy with dots that move.
+- All of this was in headless Chromium without a GPU, the only browser at hand. The values in the
+  file are right, and no test uses a browser. Pausing the count and seeking to a rest also hides it.
+
+### What was tried
+- **Real time.** Some 20 counts were left to play in Chromium, with their frames timed or their last
+  pictures looked at. Small countdowns, lists and tables ended on the right picture. They did so in
+  an `<img>` and an `<object>` too, and with two files pasted into one page.
+- **Every classroom jump,** where the last review took a sample. A new checker followed 66,866 moves:
+  each between two numbers up to 150, with and without interludes, and up to 144 in groups of 3 to 12.
+  It also followed 800 jumps between about 1,500 and 30,000. All kept rule 5 and the rules about
+  neighbors. It does find the two known scattered rings, so that gap is beyond those classroom sizes.
+- **Layout.** No check stopped the program on any multiple of any N up to 3,000, or on 628 pictures up
+  to 1,000,000 that were chosen for their shape, such as rings of grids and grids of rings.
+- **Many middling moves.** 15 lists that swing between two numbers thousands of times, most of them
+  up to the limit, took 11 seconds at most.
+- **The command line and the output.** Some 80 more lines, with units of pace, other ways to write a
+  number, bytes that aren't UTF-8, odd file names, and a closed or full standard error or a closed
+  standard output. On four counts, `stet release` gave the same bytes as `stet build`.
+
+### For the owner to decide
+1. **May the files change, to mend the freeze?** As with the last review's bug, that goes against
+   rule 8 in NOTES.md, but here for numbers that a teacher might well choose. If they may not, should
+   such a count get a warning? NOTES.md says that a long count gets none for playing jerkily, but
+   these are short, and lose whole pictures. The last review's five questions are still open.
