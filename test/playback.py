@@ -1,21 +1,14 @@
 #!/usr/bin/env python3
 """Plays the built program's SVG, and checks each resting picture and each move from the file alone."""
-import bisect
 import cmath
 import collections
-import functools
 import math
 import os
-import re
 import subprocess
 import xml.etree.ElementTree as ElementTree
 
-SVG = "{http://www.w3.org/2000/svg}"
-SCENES = SVG + "g[@class='scene']"
-STAGE = SVG + "g[@id='dots']"
-
-# Times are in paces. The file rounds each to within this much.
-ROUNDING = 0.001
+from film import ROUNDING, SCENES, STAGE, SVG
+from film import dots_of, numbers_in, outlines_of, scale_of, steady, unanimated
 
 # Places are rounded to whole units. That can move each end of two spokes by half a unit's diagonal.
 SPOKE_ROUNDING = 4 * math.hypot(0.5, 0.5)
@@ -27,7 +20,7 @@ RAINBOW = 337
 WIDTHS = collections.defaultdict(lambda: 0.64, {" ": 0.36, "m": 0.98} | dict.fromkeys("w=+×", 0.84))
 DESCENT = 0.24
 
-# Dots go by their circle's position in the file. The groups include the whole of a product.
+# Dots go by their order in the file. The groups include the whole of a product.
 Picture = collections.namedtuple("Picture", "dots colors groups")
 
 
@@ -54,40 +47,6 @@ def description_of(factors):
         return "one dot" if not factors else "one pair" if factors == [2] else f"one ring of {factors[0]}"
     innermost = "pairs" if factors[-1] == 2 else f"rings of {factors[-1]}"
     return " groups of ".join(map(str, factors[:-1])) + " " + innermost
-
-
-def numbers_in(text):
-    return [int(digits) for digits in re.findall(r"-?\d+", text)]
-
-
-@functools.cache
-def track_of(element, attribute):
-    """Returns an attribute's key times, as fractions of the way through, and its value at each."""
-    animations = [child for child in element if child.get("attributeName") == attribute]
-    if not animations:
-        return [0, 1], [element.get(attribute)] * 2
-    [animation] = animations
-    times = [float(key) for key in animation.get("keyTimes").split(";")]
-    values = animation.get("values").split(";")
-    assert times[0] == 0 and times[-1] == 1 and times == sorted(set(times))
-    assert len(times) == len(values) == len(animation.get("keySplines").split(";")) + 1
-    return times, values
-
-
-def steady(start, end, length):
-    """Returns a view of the file, in which whatever is read has to hold still from start to end."""
-    def view(element, attribute):
-        times, values = track_of(element, attribute)
-        first = bisect.bisect(times, (start + ROUNDING) / length) - 1
-        last = bisect.bisect(times, (end - ROUNDING) / length)
-        assert len(set(values[first:last + 1])) == 1, f"{attribute} changes between {start} and {end}"
-        return values[first]
-    return view
-
-
-def unanimated(element, attribute):
-    """The view of a viewer that can't animate."""
-    return element.get(attribute)
 
 
 def check_clocks(root, seconds, repeat):
@@ -120,22 +79,19 @@ def distance_to_polygon(point, corners):
 def outlined_groups(scene, dots, paper):
     """Returns, for each outline, the set of dots that lie wholly inside it."""
     groups, shades = [], []
-    for path in scene.iter(SVG + "path"):
-        reach = int(path.get("stroke-width")) / 2
-        for polygon in path.get("d").split("Z")[:-1]:
-            corners = [complex(*numbers_in(corner)) for corner in polygon.split("L")]
-            inside = set()
-            for index, (center, radius) in dots.items():
-                distance = distance_to_polygon(center, corners)
-                if distance + radius <= reach:
-                    inside.add(index)
-                else:
-                    assert distance - radius >= reach, "an outline cuts through a dot"
-            assert not any(group <= inside for group in groups), "an outline is painted over"
-            behind = [paper] + [shade for group, shade in zip(groups, shades) if inside < group]
-            assert path.get("stroke") == path.get("fill") != behind[-1], "an outline doesn't show"
-            groups.append(inside)
-            shades.append(path.get("fill"))
+    for path, corners, reach in outlines_of(scene):
+        inside = set()
+        for index, (center, radius) in dots.items():
+            distance = distance_to_polygon(center, corners)
+            if distance + radius <= reach:
+                inside.add(index)
+            else:
+                assert distance - radius >= reach, "an outline cuts through a dot"
+        assert not any(group <= inside for group in groups), "an outline is painted over"
+        behind = [paper] + [shade for group, shade in zip(groups, shades) if inside < group]
+        assert path.get("stroke") == path.get("fill") != behind[-1], "an outline doesn't show"
+        groups.append(inside)
+        shades.append(path.get("fill"))
     return groups
 
 
@@ -195,15 +151,14 @@ def check_picture(root, view, number, pair, groups_of):
     for outlines in scene.findall(SVG + "g"):
         assert outlines.get("transform") == stage.get("transform")
         assert outlines.get("stroke-linecap") == outlines.get("stroke-linejoin") == "round"
-    scale = float(re.fullmatch(r"scale\((.*)\)", stage.get("transform"))[1])
+    scale = scale_of(stage)
     width = numbers_in(root.get("viewBox"))[2] / scale
     dots, colors = {}, {}
-    for index, circle in enumerate(stage):
-        assert circle.get("transform").startswith("translate(")
-        radius = int(view(circle, "r"))
+    for index, dot in enumerate(dots_of(root)):
+        radius = dot.radius(view)
         if radius > 0:
-            dots[index] = (complex(*numbers_in(view(circle, "transform"))), radius)
-            colors[index] = view(circle, "fill")
+            dots[index] = (dot.center(view), radius)
+            colors[index] = dot.color(view)
     assert len(dots) == number
 
     caption, description = scene.findall(SVG + "text")
@@ -309,20 +264,20 @@ def check_regrouping(old, new):
 
 def check_travel(root, view, old, new):
     assert all(view(scene, "opacity") == "0" for scene in root.findall(SCENES))
-    stage, ink = root.find(STAGE), root.find(f"{SCENES}/{SVG}text").get("fill")
+    cast, ink = dots_of(root), root.find(f"{SCENES}/{SVG}text").get("fill")
     present = old.dots | new.dots
     for dot, (center, _) in present.items():
-        assert view(stage[dot], "fill") == old.colors.get(dot, ink)
+        assert cast[dot].color(view) == old.colors.get(dot, ink)
         if dot not in old.dots or dot not in new.dots:
-            assert complex(*numbers_in(view(stage[dot], "transform"))) == center
-    assert all(view(circle, "r") == "0" for dot, circle in enumerate(stage) if dot not in present)
+            assert cast[dot].center(view) == center
+    assert all(drawn.radius(view) == 0 for dot, drawn in enumerate(cast) if dot not in present)
 
 
 def check_no_dot_flickers(root, pictures, length):
     """A dot only shows or vanishes by joining or leaving, which takes all the time that the rest travel."""
-    for dot, circle in enumerate(root.find(STAGE)):
-        times, radii = track_of(circle, "r")
-        keys = [at for at in range(1, len(radii)) if (radii[at - 1] == "0") != (radii[at] == "0")]
+    for dot, drawn in enumerate(dots_of(root)):
+        times, sizes = drawn.size_track()
+        keys = [at for at in range(1, len(sizes)) if (sizes[at - 1] == "0") != (sizes[at] == "0")]
         moves = [at for at in range(1, len(pictures)) if (dot in pictures[at - 1].dots) != (dot in pictures[at].dots)]
         for key, move in zip(keys, moves, strict=True):
             assert abs(times[key - 1] * length - (move - 0.5)) <= ROUNDING
@@ -376,10 +331,10 @@ def check_warning(*arguments):
     run = subprocess.run([os.environ["PROGRAM"], *map(str, arguments)], capture_output=True, check=True)
     root = ElementTree.fromstring(run.stdout)
     scenes, stage = root.findall(SCENES), root.find(STAGE)
-    units_per_pixel = round(1 / float(re.fullmatch(r"scale\((.*)\)", stage.get("transform"))[1]))
+    units_per_pixel = round(1 / scale_of(stage))
     for index, scene in enumerate(scenes):
         view = steady(index, index + 0.5, len(scenes) - 0.5)
-        radius = max(int(view(circle, "r")) for circle in stage)
+        radius = max(dot.radius(view) for dot in dots_of(root))
         if 2 * radius < units_per_pixel:
             number = numbers_in(scene.find(SVG + "text").text)[0]
             [line] = run.stderr.decode().splitlines()

@@ -1,0 +1,83 @@
+"""Reads what an SVG of the program's shows, at any time in its count."""
+import bisect
+import functools
+import re
+
+SVG = "{http://www.w3.org/2000/svg}"
+SCENES = SVG + "g[@class='scene']"
+STAGE = SVG + "g[@id='dots']"
+
+# Times are in paces. The file rounds each to within this much.
+ROUNDING = 0.001
+
+
+def numbers_in(text):
+    return [int(digits) for digits in re.findall(r"-?\d+", text)]
+
+
+@functools.cache
+def track_of(element, attribute):
+    """Returns an attribute's key times, as fractions of the way through, and its value at each."""
+    animations = [child for child in element if child.get("attributeName") == attribute]
+    if not animations:
+        return [0, 1], [element.get(attribute)] * 2
+    [animation] = animations
+    times = [float(key) for key in animation.get("keyTimes").split(";")]
+    values = animation.get("values").split(";")
+    assert times[0] == 0 and times[-1] == 1 and times == sorted(set(times))
+    assert len(times) == len(values) == len(animation.get("keySplines").split(";")) + 1
+    return times, values
+
+
+def steady(start, end, length):
+    """Returns a view of the file, in which whatever is read has to hold still from start to end."""
+    def view(element, attribute):
+        times, values = track_of(element, attribute)
+        first = bisect.bisect(times, (start + ROUNDING) / length) - 1
+        last = bisect.bisect(times, (end - ROUNDING) / length)
+        assert len(set(values[first:last + 1])) == 1, f"{attribute} changes between {start} and {end}"
+        return values[first]
+    return view
+
+
+def unanimated(element, attribute):
+    """The view of a viewer that can't animate."""
+    return element.get(attribute)
+
+
+def scale_of(group):
+    """Returns how many pixels a group draws for a length of 1."""
+    return float(re.fullmatch(r"scale\((.*)\)", group.get("transform"))[1])
+
+
+def outlines_of(scene):
+    """Returns each outline's path, its corners, and how far it reaches beyond them."""
+    for path in scene.iter(SVG + "path"):
+        for polygon in path.get("d").split("Z")[:-1]:
+            corners = [complex(*numbers_in(corner)) for corner in polygon.split("L")]
+            yield path, corners, int(path.get("stroke-width")) / 2
+
+
+class Dot:
+    """One dot, for the whole count. It has a radius of 0 while it isn't in the picture."""
+
+    def __init__(self, circle):
+        assert circle.get("transform").startswith("translate(")
+        self.circle = circle
+
+    def center(self, view):
+        return complex(*numbers_in(view(self.circle, "transform")))
+
+    def radius(self, view):
+        return int(view(self.circle, "r"))
+
+    def color(self, view):
+        return view(self.circle, "fill")
+
+    def size_track(self):
+        return track_of(self.circle, "r")
+
+
+@functools.cache
+def dots_of(root):
+    return [Dot(circle) for circle in root.find(STAGE)]
