@@ -16,6 +16,9 @@ def check_places(arguments, density):
     print("checking", arguments, "at density", density, flush=True)
     with browser(density) as chromium:
         root = chromium.open(arguments)
+
+        # The outlines go first, since their edges can come out a shade different when repainted.
+        chromium.run("() => document.querySelectorAll('.scene').forEach(scene => scene.remove())")
         with_dots = chromium.screenshot(0)
         chromium.run("() => document.getElementById('dots').remove()")
         inked = chromium.changed_cells([with_dots, chromium.screenshot(0)], tolerance=0)

@@ -3,8 +3,8 @@
 import io
 import ./dance { Dot, Frame }
 import ./palette
-import ./pictures { Picture, screen_height, screen_width, stage_height }
-import ./shapes { Shape }
+import ./pictures { Grid, Picture, screen_height, screen_width, stage_height }
+import ./shapes { Shape, Spot }
 import ./timeline { Pace, Timeline, Track, arrival, departure, rest }
 
 const caption_width = 1500
@@ -36,10 +36,30 @@ pub fn write(frames: [Frame], pace: Pace, repeats: Bool, add: fn([u8]) fails io.
   add("</g>\n</svg>\n")
 }
 
-// Makes a group measure in the picture's units. An inner <svg> with a viewBox would do that too,
+// Chromium cuts a length short at 2^25, after density and zoom, and a fine grid goes beyond that.
+// So lengths are written with the decimal point moved left by this many places, which loses
+// nothing.
+fn decimal_places(grid: Grid) -> Int {
+  var places = 0
+  while grid.units_per_pixel >= 1000 * 10.pow(places) { places += 1 }
+  places
+}
+
+fn length(units: Int, grid: Grid) -> Text {
+  require units >= 0
+
+  places = decimal_places(grid)
+  if places == 0 { return "{units}" }
+  "{units / 10.pow(places)}.{(units % 10.pow(places)).zero_pad(places)}"
+}
+
+fn point(spot: Spot, grid: Grid) -> Text { "{length(spot.x, grid)} {length(spot.y, grid)}" }
+
+// Makes a group measure in the picture's lengths. An inner <svg> with a viewBox would do that too,
 // but Chromium gives it a clock of its own, and the dots could then drift from their captions.
 fn grid_transform(picture: Picture) -> Text {
-  "transform=\"scale({1.0 / F64(picture.grid.units_per_pixel)})\""
+  scale = F64(10.pow(decimal_places(picture.grid))) / F64(picture.grid.units_per_pixel)
+  "transform=\"scale({scale})\""
 }
 
 // Draws all that belongs to one picture alone: the outlines of its groups, and its caption.
@@ -69,8 +89,8 @@ fn outlines(picture: Picture) -> Text {
   for depth, layer in picture.layers {
     color = palette.outline(depth)
     for alike in layer.chunks_by(shape => shape.radius) {
-      path = alike.map(shape => polygon(shape)).join("")
-      width = 2 * alike[0].radius
+      path = alike.map(shape => polygon(shape, picture.grid)).join("")
+      width = length(2 * alike[0].radius, picture.grid)
       text.add(
         "<path fill=\"{color}\" stroke=\"{color}\" stroke-width=\"{width}\" d=\"{path}\"/>\n"
       )
@@ -80,18 +100,17 @@ fn outlines(picture: Picture) -> Text {
   text + "</g>\n"
 }
 
-fn polygon(shape: Shape) -> Text {
-  "M" + shape.corners.map(corner => "{corner.x} {corner.y}").join("L") + "Z"
+fn polygon(shape: Shape, grid: Grid) -> Text {
+  "M" + shape.corners.map(corner => point(corner, grid)).join("L") + "Z"
 }
 
 // How a dot looks at rest, as the values of its attributes.
 type Pose { position: Text, radius: Text, color: Text }
 
 fn pose(picture: Picture, seat: Int) -> Pose {
-  spot = picture.dots[seat]
   Pose {
-    position: "{spot.x} {spot.y}",
-    radius: "{picture.radius}",
+    position: point(picture.dots[seat], picture.grid),
+    radius: length(picture.radius, picture.grid),
     color: palette.dot(picture.scene, seat),
   }
 }

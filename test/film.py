@@ -12,7 +12,7 @@ ROUNDING = 0.001
 
 
 def numbers_in(text):
-    return [int(digits) for digits in re.findall(r"-?\d+", text)]
+    return [float(digits) for digits in re.findall(r"-?[\d.]+", text)]
 
 
 @functools.cache
@@ -55,7 +55,7 @@ def outlines_of(scene):
     for path in scene.iter(SVG + "path"):
         for polygon in path.get("d").split("Z")[:-1]:
             corners = [complex(*numbers_in(corner)) for corner in polygon.split("L")]
-            yield path, corners, int(path.get("stroke-width")) / 2
+            yield path, corners, float(path.get("stroke-width")) / 2
 
 
 class Dot:
@@ -69,7 +69,7 @@ class Dot:
         return complex(*numbers_in(view(self.circle, "transform")))
 
     def radius(self, view):
-        return int(view(self.circle, "r"))
+        return float(view(self.circle, "r"))
 
     def color(self, view):
         return view(self.circle, "fill")

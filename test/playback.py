@@ -331,11 +331,10 @@ def check_warning(*arguments):
     run = subprocess.run([os.environ["PROGRAM"], *map(str, arguments)], capture_output=True, check=True)
     root = ElementTree.fromstring(run.stdout)
     scenes, stage = root.findall(SCENES), root.find(STAGE)
-    units_per_pixel = round(1 / scale_of(stage))
     for index, scene in enumerate(scenes):
         view = steady(index, index + 0.5, len(scenes) - 0.5)
         radius = max(dot.radius(view) for dot in dots_of(root))
-        if 2 * radius < units_per_pixel:
+        if round(2 * radius * scale_of(stage), 9) < 1:
             number = numbers_in(scene.find(SVG + "text").text)[0]
             [line] = run.stderr.decode().splitlines()
             assert line.startswith("dots: warning:") and numbers_in(line) == [number]
