@@ -1,5 +1,6 @@
 import ./choices
 import ./pictures { Grid }
+import ./primes
 import ./scenes
 
 // Chromium cuts any length short at 2^25, once it has multiplied it by the screen's density and the
@@ -49,4 +50,34 @@ test "a browser can hold every length of a picture, whatever it's counted with" 
     expect length <= longest_length
     expect (length * scale * F64(grid.units_per_pixel) - F64(meant[at])).abs() < 0.001
   }
+}
+
+// A browser works out every animation in every frame. In Chromium without a GPU, 5,000 of them take
+// about a tenth of a second, and 30,000 can take over two.
+const most_animations = 5000
+
+type Round = Int where 1 <= it <= 10_000
+
+// Returns the nearest number below that has no factor above 7.
+fn rounded_down(number: Round) -> Round {
+  if primes.prime_factors(number).all(factor => factor <= 7) { return number }
+  rounded_down(number - 1)
+}
+
+type Lesson = List<Round> where 1 <= it.size <= 5
+
+test "a short lesson of round numbers is light to play, however many dots it has" (
+  lesson: Lesson,
+  has_interludes: Bool,
+) {
+  set_time_limit(120s)
+  choice: choices.Choice = :list(lesson.map(number => primes.Number(rounded_down(number))))
+  var file = List<u8>()
+  write(
+    dance.choreograph(scenes.count(choice, has_interludes)),
+    4s,
+    false,
+    piece => file.extend(piece),
+  )
+  expect file.utf8_lossy().count("<animate") <= most_animations
 }
