@@ -11,8 +11,9 @@ None.
 5. In a move, old groups stay together, from the outside in. A product's whole picture counts as a group. First, as many old groups of each depth stay whole on the screen as the new number has room for. Then, of those that land whole in a new group, as many of each depth go on whole into its parts as the parts have room for. An interlude's rings take in whole groups in the same way.
 6. Exactly the numbers asked for are shown, in their order. In each move, exactly as many dots join or leave as the two numbers differ by, never some of each.
 7. A count is refused for its size exactly when the pictures shown, interludes included and counted each time that they're shown, hold more than 1,000,000 dots in all, and a refusal writes nothing.
-8. The same numbers in the same order give the same SVG, however they were asked for. Without `--groups-of`, or where it changes no picture, a count gives the SVG that it always has, byte for byte.
+8. The same numbers in the same order give the same SVG, however they were asked for. `--groups-of` changes nothing where it changes no picture.
 9. With `--groups-of N`, the product picture of every multiple of N is made of groups of exactly N dots.
+10. Chromium draws every picture's dots in their places, at single and double pixel density, whatever else is in the count.
 
 ## Other rules
 - The largest factor is the outermost ring, and the caption lists the factors from the outside in. But with `--groups-of N`, a multiple of N has N's factors innermost, and the others around them, each lot largest first.
@@ -36,5 +37,7 @@ None.
 - A refusal for size comes at once, for any numbers that the command can read. Its one line gives the limit, and suggests smaller numbers or a shorter range. Any other mistake on the command line is reported in its place.
 - If a resting picture's dots are less than one pixel wide, as the file draws them at 1600 by 900, the SVG is written all the same and the exit code is 0. One line on standard error, which begins "dots: warning:", names the first such number, in the order shown, in plain digits. An interlude counts as a picture of its number, so 4096 gets the warning only with `--interludes`.
 - A run that's refused, or can't write its SVG, gives only its error, and no warning.
-- A long count gets no warning that it may play jerkily.
+- In Chromium without a GPU, `--numbers 10000,1000,100,10,1` opens within 2 seconds, never freezes for 2, and shows every picture at rest. So does that list reversed or with `--interludes`, doubling from 1 to 4096, and `1000 10000 --by 1000`.
+- A heavier count gets no warning that it may play jerkily, freeze or skip pictures.
+- Chromium paints dots that are under a pixel wide in a stronger color than their size calls for.
 - Ctrl-C during a save may leave a hidden partial file beside the `--out` file.

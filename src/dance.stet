@@ -22,7 +22,7 @@ fn Frame.followed_by(self, take picture: Picture) -> Frame {
   Frame { picture, seats }
 }
 
-// Whether one set of circles can play these frames, because they measure in the same units.
+// Whether one set of dots can play these frames, because they measure in the same units.
 pub spec fn is_dance(frames: [Frame]) -> Bool {
   every frame in frames { frame.picture.grid == frames[0].picture.grid }
 }

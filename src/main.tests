@@ -7,7 +7,7 @@ test "twelve is twelve dots above its multiplication" with scenarios {
   with_tool(() => {
     CommandResult { exit_code, stdout, stderr } = run_command("12")
     expect exit_code == 0 and stderr == ""
-    expect stdout.count("<circle") == 12
+    expect stdout.count("h0") == 12
     expect stdout.contains(">12 = 3 × 2 × 2<") and stdout.contains(">3 groups of 2 pairs<")
   })
 }

@@ -1,7 +1,7 @@
 // Writes the dance as an SVG file. It holds only numbers and this program's own words, so nothing
 // needs escaping, and it's passed on in pieces because a long count is large.
 import io
-import ./dance { Dot, Frame }
+import ./dance { Frame }
 import ./palette
 import ./pictures { Grid, Picture, screen_height, screen_width, stage_height }
 import ./shapes { Shape, Spot }
@@ -28,9 +28,11 @@ pub fn write(frames: [Frame], pace: Pace, repeats: Bool, add: fn([u8]) fails io.
     """)
   for scene, frame in frames { add(backdrop(frame.picture, scene, timing)) }
 
-  add("<g id=\"dots\" {grid_transform(frames[0].picture)}>\n")
+  add(
+    "<g id=\"dots\" {grid_transform(frames[0].picture)} fill=\"none\" stroke-linecap=\"round\">\n"
+  )
   for scene in 0..frames.size {
-    for dot in dance.joining(frames, scene) { add(circle(frames, dot, timing)) }
+    for troupe in troupes(frames, scene) { add(troupe_path(frames, troupe, timing)) }
   }
 
   add("</g>\n</svg>\n")
@@ -71,7 +73,9 @@ fn backdrop(picture: Picture, scene: Int, timing: Timeline) -> Text {
   equation = line_of_text(picture.scene.equation(), stage_height + 80, 80, palette.ink)
   description = line_of_text(picture.scene.description(), stage_height + 138, 38, palette.soft_ink)
   contents = timing.animation(opacity) + outlines(picture) + equation + description
-  "<g class=\"scene\" opacity=\"{opacity.start()}\">\n{contents}</g>\n"
+
+  // Without `will-change`, Chromium repaints the backdrops along with the dots, in every frame.
+  "<g class=\"scene\" style=\"will-change:opacity\" opacity=\"{opacity.start()}\">\n{contents}</g>\n"
 }
 
 // A line that would be too wide is set smaller. Its characters average under 0.6 of the font size.
@@ -104,42 +108,62 @@ fn polygon(shape: Shape, grid: Grid) -> Text {
   "M" + shape.corners.map(corner => point(corner, grid)).join("L") + "Z"
 }
 
-// How a dot looks at rest, as the values of its attributes.
-type Pose { position: Text, radius: Text, color: Text }
+// Dots that join together, leave together, and have the same color in each picture between. One
+// path draws them all, since a browser freezes if thousands of dots each have their own animations.
+type Troupe { joins: Int, routes: List<List<Int>> }
 
-fn pose(picture: Picture, seat: Int) -> Pose {
+// Returns the troupes that are new in a frame.
+fn troupes(frames: [Frame], joins: Int) -> List<Troupe> {
+  dance.joining(frames, joins)
+    .map(dot => dance.route(frames, dot))
+    .group_by(route => colors_along(frames[joins..], route))
+    .map((_, routes) => Troupe { joins, routes })
+}
+
+fn colors_along(frames: [Frame], route: [Int]) -> Text {
+  var colors = ""
+  for step, seat in route { colors.add(palette.dot(frames[step].picture.scene, seat)) }
+  colors
+}
+
+// How a troupe looks at rest, as the values of its attributes. Each dot is a line of no length,
+// which a round stroke thickens into a disc.
+type Pose { places: Text, width: Text, color: Text }
+
+fn pose(picture: Picture, seats: [Int]) -> Pose {
   Pose {
-    position: point(picture.dots[seat], picture.grid),
-    radius: length(picture.radius, picture.grid),
-    color: palette.dot(picture.scene, seat),
+    places: seats.map(seat => "M{point(picture.dots[seat], picture.grid)}h0").join(""),
+    width: length(2 * picture.radius, picture.grid),
+    color: palette.dot(picture.scene, seats[0]),
   }
 }
 
-// Draws one dot for the whole count. It travels in its old group's color, so that the group can be
-// seen to stay together. A dot that joins later grows from nothing in its seat, in dark ink, and
-// one that leaves shrinks to nothing where it sat.
-fn circle(frames: [Frame], dot: Dot, timing: Timeline) -> Text {
-  proved require dance.is_cast(frames, dot)
+fn Troupe.pose_in(self, frames: [Frame], scene: Int) -> Pose {
+  pose(frames[scene].picture, @routes.map(route => route[scene - @joins]))
+}
 
-  route = dance.route(frames, dot)
-  leaves = dot.joins + route.size
-  first = pose(frames[dot.joins].picture, route[0])
-  start = if dot.joins == 0 { first } else { Pose { ..first, radius: "0", color: palette.ink } }
+// Draws a troupe for the whole count. Its dots travel in their old group's color, so that the group
+// can be seen to stay together. Dots that join later grow from nothing in their seats, in dark ink,
+// and ones that leave shrink to nothing where they sat.
+fn troupe_path(frames: [Frame], troupe: Troupe, timing: Timeline) -> Text {
+  leaves = troupe.joins + troupe.routes[0].size
+  first = troupe.pose_in(frames, troupe.joins)
+  start = if troupe.joins == 0 { first } else { Pose { ..first, width: "0", color: palette.ink } }
 
-  var position = Track("transform", start.position)
-  var radius = Track("r", start.radius), color = Track("fill", start.color)
-  for scene in max(dot.joins, 1)..leaves {
-    next = pose(frames[scene].picture, route[scene - dot.joins])
-    position.change(departure(scene - 1), arrival(scene), next.position)
-    radius.change(departure(scene - 1), arrival(scene), next.radius)
+  var places = Track("d", start.places)
+  var width = Track("stroke-width", start.width), color = Track("stroke", start.color)
+  for scene in max(troupe.joins, 1)..leaves {
+    next = troupe.pose_in(frames, scene)
+    places.change(departure(scene - 1), arrival(scene), next.places)
+    width.change(departure(scene - 1), arrival(scene), next.width)
     color.change(arrival(scene), rest(scene), next.color)
   }
 
-  if leaves < frames.size { radius.change(departure(leaves - 1), arrival(leaves), "0") }
+  if leaves < frames.size { width.change(departure(leaves - 1), arrival(leaves), "0") }
 
-  animations = timing.animation(position) + timing.animation(radius) + timing.animation(color)
+  animations = timing.animation(places) + timing.animation(width) + timing.animation(color)
   """
-    <circle transform="translate({start.position})" r="{start.radius}" fill="{start.color}">{animations}</circle>
+    <path d="{start.places}" stroke-width="{start.width}" stroke="{start.color}">{animations}</path>
 
     """
 }

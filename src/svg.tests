@@ -40,9 +40,9 @@ test "a browser can hold every length of a picture, whatever it's counted with" 
   }
 
   for seat, dot in picture.dots {
-    drawn = pose(picture, seat)
-    written.append(numbers_in("{drawn.position} {drawn.radius}"))
-    meant.extend([dot.x, dot.y, picture.radius])
+    drawn = pose(picture, [seat])
+    written.append(numbers_in("{drawn.places} {drawn.width}"))
+    meant.extend([dot.x, dot.y, 0, 2 * picture.radius])
   }
 
   expect written.size == meant.size

@@ -48,10 +48,9 @@ pub fn Timeline.animation(self, track: Track) -> Text {
   splines = List.filled(keys.size - 1, ".5 0 .5 1").join(";")
   seconds = short_decimal(@pace.float_seconds() * F64(beats) / F64(scene_beats), 7)
 
-  tag = if track.attribute == "transform" { `animateTransform type="translate"` } else { "animate" }
   ending = if @repeats { `repeatCount="indefinite"` } else { `fill="freeze"` }
   """
-    <{tag} attributeName="{track.attribute}" dur="{seconds}s" {ending} calcMode="spline" keyTimes="{times}" keySplines="{splines}" values="{values}"/>
+    <animate attributeName="{track.attribute}" dur="{seconds}s" {ending} calcMode="spline" keyTimes="{times}" keySplines="{splines}" values="{values}"/>
     """
 }
 

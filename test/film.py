@@ -31,6 +31,7 @@ def track_of(element, attribute):
 
 def steady(start, end, length):
     """Returns a view of the file, in which whatever is read has to hold still from start to end."""
+    @functools.cache
     def view(element, attribute):
         times, values = track_of(element, attribute)
         first = bisect.bisect(times, (start + ROUNDING) / length) - 1
@@ -58,26 +59,38 @@ def outlines_of(scene):
             yield path, corners, float(path.get("stroke-width")) / 2
 
 
-class Dot:
-    """One dot, for the whole count. It has a radius of 0 while it isn't in the picture."""
+@functools.lru_cache(maxsize=10_000)
+def places_in(path_data):
+    """Each dot is a line of no length, which a round stroke thickens into a disc."""
+    assert re.fullmatch(r"(M[\d.]+ [\d.]+h0)+", path_data)
+    return [complex(*numbers_in(place)) for place in path_data.split("h0")[:-1]]
 
-    def __init__(self, circle):
-        assert circle.get("transform").startswith("translate(")
-        self.circle = circle
+
+class Dot:
+    """One of a path's dots, for the whole count. It has a radius of 0 while it isn't in the picture."""
+
+    def __init__(self, path, index):
+        self.path, self.index = path, index
 
     def center(self, view):
-        return complex(*numbers_in(view(self.circle, "transform")))
+        return places_in(view(self.path, "d"))[self.index]
 
     def radius(self, view):
-        return float(view(self.circle, "r"))
+        return float(view(self.path, "stroke-width")) / 2
 
     def color(self, view):
-        return view(self.circle, "fill")
+        return view(self.path, "stroke")
 
     def size_track(self):
-        return track_of(self.circle, "r")
+        return track_of(self.path, "stroke-width")
 
 
 @functools.cache
 def dots_of(root):
-    return [Dot(circle) for circle in root.find(STAGE)]
+    stage, dots = root.find(STAGE), []
+    assert stage.get("stroke-linecap") == "round"
+    for path in stage:
+        count = len(places_in(path.get("d")))
+        assert all(value.count("M") == count for value in track_of(path, "d")[1]), "a path can't glide"
+        dots += [Dot(path, index) for index in range(count)]
+    return dots

@@ -8,25 +8,30 @@ expect_count() {
   [ "$found" = "$1" ] || { echo "expected $1 of '$2', but found $found"; exit 1; }
 }
 
+expect_dots() {
+  found=$(grep -o '^<path d="[^"]*"' count.svg | tr -cd M | wc -c)
+  [ "$found" = "$1" ] || { echo "expected $1 dots, but found $found"; exit 1; }
+}
+
 "$PROGRAM" 1 1000 --interludes --out count.svg
-expect_count 1000 '<circle'
+expect_dots 1000
 expect_count 1499 'class="scene"'
 
 # 100,003 is prime, and a single ring has the smallest dots of any arrangement.
 "$PROGRAM" 100002 100004 --interludes > count.svg
-expect_count 100004 '<circle'
+expect_dots 100004
 expect_count 1 '>100003 is prime<'
 
 # These are the deepest nestings of rings and of pairs near that size, and then a ring of 100,003
 # outlined pairs.
 for number in 177147 131072 200006; do
   "$PROGRAM" "$number" > count.svg
-  expect_count "$number" '<circle'
+  expect_dots "$number"
 done
 
 # These are the largest counts of their kinds. The first two have exactly 1,000,000 dots.
 "$PROGRAM" 1000000 > count.svg
-expect_count 1000000 '<circle'
+expect_dots 1000000
 "$PROGRAM" 500000 --interludes --repeat --pace 1h > count.svg
 expect_count 2 'class="scene"'
 "$PROGRAM" 1 1413 > count.svg
@@ -36,7 +41,7 @@ expect_count 1730 'class="scene"'
 
 # The largest prime that's allowed has no interlude to take it over the limit.
 "$PROGRAM" 999983 --interludes --repeat --out count.svg > printed.txt 2> warning.txt
-expect_count 999983 '<circle'
+expect_dots 999983
 [ ! -s printed.txt ]
 grep '^dots: warning: .* 999983 ' warning.txt
 

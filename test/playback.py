@@ -55,11 +55,7 @@ def check_clocks(root, seconds, repeat):
     for animation in root.findall(".//*[@attributeName]"):
         settings = {"dur": f"{seconds:g}s", "calcMode": "spline"}
         settings |= {"repeatCount": "indefinite"} if repeat else {"fill": "freeze"}
-        if animation.get("attributeName") == "transform":
-            assert animation.tag == SVG + "animateTransform"
-            settings["type"] = "translate"
-        else:
-            assert animation.tag == SVG + "animate"
+        assert animation.tag == SVG + "animate"
         track = {"attributeName", "keyTimes", "keySplines", "values"}
         assert {name: value for name, value in animation.items() if name not in track} == settings
 
