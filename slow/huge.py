@@ -30,5 +30,6 @@ def check_places(arguments, density):
     assert not stray and not empty, f"{len(stray)} cells have stray dots, and {len(empty)} lack theirs"
 
 
-check_places("200000", density=2)
-check_places("400000", density=1)
+for density in (1, 2):
+    for arguments in ("200000", "400000", "1000000", "786432 --groups-of 3"):
+        check_places(arguments, density)

@@ -23,8 +23,11 @@ CHANGED_CELLS = """async (shots, tolerance, cell, density) => {
         return canvas.getImageData(0, 0, image.width, image.height);
     }));
     const cells = new Set();
+    const reach = [-2, -1, 0, 1, 2];  // An edge is shaded over as many as two pixels.
     a.data.forEach((channel, at) => {
-        if (Math.abs(channel - b.data[at]) <= tolerance) return;
+        if (channel == b.data[at]) return;
+        const near = reach.flatMap(y => reach.map(x => b.data[at + 4 * (y * b.width + x)]));
+        if (Math.min(...near) - tolerance <= channel && channel <= Math.max(...near) + tolerance) return;
         const pixel = [(at >> 2) % a.width, (at >> 2) / a.width];
         cells.add(JSON.stringify(pixel.map(along => Math.floor(along / density / cell))));
     });
@@ -76,7 +79,7 @@ class Browser:
     def open(self, arguments):
         """Starts to play a count, and returns its file's root."""
         subprocess.run([os.environ["PROGRAM"], *arguments.split(), "--out", self.file], check=True)
-        root = ElementTree.parse(self.file).getroot()
+        root = ElementTree.fromstring(self.file.read_bytes())
         self.visit(self.file.as_uri())
         return root
 
@@ -85,7 +88,7 @@ class Browser:
         return self.call("Page.captureScreenshot")["data"]
 
     def changed_cells(self, shots, tolerance):
-        """Returns the cells in which two screenshots differ by more than `tolerance`, out of 255."""
+        """Returns the cells in which two screenshots differ by over `tolerance`, where no edge explains it."""
         self.visit("about:blank")
         return set(map(tuple, self.run(CHANGED_CELLS, shots, tolerance, CELL, self.density)))
 

@@ -60,8 +60,9 @@ def outlines_of(scene):
 
 
 @functools.lru_cache(maxsize=10_000)
-def places_in(path_data):
+def places_in(path, view):
     """Each dot is a line of no length, which a round stroke thickens into a disc."""
+    path_data = view(path, "d")
     assert re.fullmatch(r"(M[\d.]+ [\d.]+h0)+", path_data)
     return [complex(*numbers_in(place)) for place in path_data.split("h0")[:-1]]
 
@@ -73,7 +74,7 @@ class Dot:
         self.path, self.index = path, index
 
     def center(self, view):
-        return places_in(view(self.path, "d"))[self.index]
+        return places_in(self.path, view)[self.index]
 
     def radius(self, view):
         return float(view(self.path, "stroke-width")) / 2
@@ -90,7 +91,7 @@ def dots_of(root):
     stage, dots = root.find(STAGE), []
     assert stage.get("stroke-linecap") == "round"
     for path in stage:
-        count = len(places_in(path.get("d")))
+        count = len(places_in(path, unanimated))
         assert all(value.count("M") == count for value in track_of(path, "d")[1]), "a path can't glide"
         dots += [Dot(path, index) for index in range(count)]
     return dots
