@@ -31,14 +31,16 @@ fn numbers_shown(svg: Str) -> List<Int> {
   captions(svg).filter_map(caption => caption.cut(' ').0.to_int())
 }
 
-table Lesson     | arguments: Str              | numbers: List<Int> {
-  short_of_last  | "1 10 --by 4"               | [1, 5, 9]
-  downward       | "9 3"                       | [9, 8, 7, 6, 5, 4, 3]
-  down_in_steps  | "20 1 --by 5"               | [20, 15, 10, 5]
-  down_with_sums | "8 1 --by 2 -i"             | [8, 8, 6, 6, 4, 4, 2]
-  hundreds       | "100 2000 --by 100"         | List.filled_by(20, at => 100 * (at + 1))
-  list           | "--numbers 6,24,12,8,15,12" | [6, 24, 12, 8, 15, 12]
-  list_with_sums | "--numbers 4,4,2,3,4 -i"    | [4, 4, 4, 4, 2, 3, 4, 4]
+table Lesson     | arguments: Str                  | numbers: List<Int> {
+  short_of_last  | "1 10 --by 4"                   | [1, 5, 9]
+  downward       | "9 3"                           | [9, 8, 7, 6, 5, 4, 3]
+  down_in_steps  | "20 1 --by 5"                   | [20, 15, 10, 5]
+  down_with_sums | "8 1 --by 2 -i"                 | [8, 8, 6, 6, 4, 4, 2]
+  hundreds       | "100 2000 --by 100"             | List.filled_by(20, at => 100 * (at + 1))
+  list           | "--numbers 6,24,12,8,15,12"     | [6, 24, 12, 8, 15, 12]
+  still_split    | "--numbers '2,500, 1000'"       | [2, 500, 1000]
+  padded_range   | "08 012 --by 02 --groups-of 04" | [8, 10, 12]
+  list_with_sums | "--numbers 4,4,2,3,4 -i"        | [4, 4, 4, 4, 2, 3, 4, 4]
 }
 
 test "exactly the numbers asked for are shown, in their order" with scenarios {
@@ -124,6 +126,7 @@ test "a file that can't be saved is reported" with scenarios {
 }
 
 const bad_item = "--numbers: an item isn't a whole number from 1"
+const split_number = "--numbers: an item starts with 0, so write thousands without a comma"
 
 table Mistake     | arguments: Str                      | message: Str {
   no_range        | ""                                  | "FIRST or --numbers is needed"
@@ -153,6 +156,10 @@ table Mistake     | arguments: Str                      | message: Str {
   no_comma        | "--numbers '6 12'"                  | bad_item
   big_and_word    | "--numbers 2000000,ten"             | bad_item
   huge_item       | "--numbers 9223372036854775808"     | bad_item
+  thousands       | "--numbers '512, 1,024, 2,048'"     | split_number
+  one_thousand    | "--numbers 1,000"                   | split_number
+  padded_items    | "--numbers 08,09"                   | split_number
+  signed_padding  | "--numbers +08"                     | split_number
   list_and_first  | "3 --numbers 6,12"                  | "--numbers can't be used with FIRST"
   list_and_step   | "--numbers 6,12 --by 1"             | "--numbers can't be used with --by"
   groups_of_one   | "1 12 --groups-of 1"                | "--groups-of must be at least 2"
