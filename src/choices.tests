@@ -15,6 +15,20 @@ test "a list reads back as the numbers that were typed" (numbers: Numbers) {
   expect list(numbers.map(number => "{number}").join(each(",", ", ", " , "))) == :list(numbers)
 }
 
+type Digits = Int where 0 <= it <= 1100
+type Width = Int where 1 <= it <= 4
+
+test "a list is accepted just when it shows the very digits that were typed" (
+  items: List<(Digits, Width)>,
+) {
+  typed = items.map(((number, width)) => number.zero_pad(width))
+  meant = items.map(((number, _)) => Int(number))
+  is_faithful = typed == meant.map(number => "{number}") and not meant.has(0) and meant.size > 0
+
+  shown = ListText.of(typed.join(each(",", ", ", " , "))).map(text => listed(list(text)))
+  expect shown == if is_faithful { meant } else { none }
+}
+
 test "the highest numbers don't overflow" {
   expect listed(range(5, highest, step: highest)) == [5]
   expect listed(range(1, highest, step: highest - 1)) == [1, highest]
