@@ -33,6 +33,7 @@ None.
 - The count ends on its last picture and stays there. With `--repeat`, it cuts straight back to the first.
 - A viewer that can't animate shows the first picture.
 - A number, a step, the N of `--groups-of` or an item of `--numbers` above 9223372036854775807 can't be read, and is a mistake on the command line.
+- An item of `--numbers` with a leading zero is a mistake even after a plus sign, as in `+08`. FIRST, LAST and the other options' numbers may have leading zeros.
 - An allowed count is written in seconds, however far it jumps.
 - A refusal for size comes at once, for any numbers that the command can read. Its one line gives the limit, and suggests smaller numbers or a shorter range. Any other mistake on the command line is reported in its place.
 - If a resting picture's dots are less than one pixel wide, as the file draws them at 1600 by 900, the SVG is written all the same and the exit code is 0. One line on standard error, which begins "dots: warning:", names the first such number, in the order shown, in plain digits. An interlude counts as a picture of its number, so 4096 gets the warning only with `--interludes`.

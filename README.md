@@ -17,6 +17,9 @@ Besides counting up by ones, you can choose the numbers in three ways:
     out/dots 20 1 --by 5 --out down.svg             # downward: 20, 15, 10, 5, or by ones without --by
     out/dots --numbers 6,12,24,12 --out double.svg  # just these, in this order
 
+In a list, write thousands without a comma. An item of two or more digits that starts with 0 is
+refused, which catches `1,024` and `1,000`. But `2,500` is read as 2 and then 500.
+
 Dots keep their old group's color as they travel, so you can see the groups stay together. Going up,
 the new dots join in dark ink. Going down, the spare ones shrink away where they sat. So from 4 to 8
 the old four becomes one half of the eight, and from 12 to 8 one whole group of four leaves.

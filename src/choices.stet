@@ -69,8 +69,16 @@ pub type ListText = Text
   where not it.is_blank(), "the list is empty, but needs numbers such as 6,12,24",
     not it.split(',').any(item => item.is_blank()),
     "an item is empty, but each comma needs a number on both sides",
+    not it.split(',').any(item => has_leading_zero(item)),
+    "an item starts with 0, so write thousands without a comma, as in 1024, and 08 as 8",
     it.split(',').all(item => parse_item(item) is not none),
     "an item isn't a whole number from 1 to 9223372036854775807"
+
+// Such an item is most likely the end of a number like 1,024.
+fn has_leading_zero(item: Str) -> Bool {
+  digits = item.trim().trim_prefix("+")
+  digits.size >= 2 and digits.starts_with("0") and digits.bytes.all(byte => byte.is_digit())
+}
 
 fn parse_item(item: Str) -> Number? { Number.of(try item.trim().to_int()) }
 

@@ -9,7 +9,7 @@ expect listed(range(1, 10, step: 4)) == [1, 5, 9]
 expect listed(range(7, 21, step: 7)) == [7, 14, 21]
 expect listed(range(20, 1, step: 5)) == [20, 15, 10, 5]
 expect listed(list("6,12,24,12")) == [6, 12, 24, 12]
-expect listed(list("  6 , 06,1 ")) == [6, 6, 1]
+expect listed(list("  6 , 6,1 ")) == [6, 6, 1]
 
 test "a list reads back as the numbers that were typed" (numbers: Numbers) {
   expect list(numbers.map(number => "{number}").join(each(",", ", ", " , "))) == :list(numbers)
