@@ -183,6 +183,38 @@ test "a mistake on the command line is named, and nothing is drawn" with scenari
   })
 }
 
+table Valued | option: Str   | rest: Str | value: Str | other: Str {
+  step       | "--by"        | "1 9"     | "2"        | "3"
+  list       | "--numbers"   | ""        | "6,12"     | "24"
+  group_size | "--groups-of" | "12"      | "3"        | "4"
+  pace       | "--pace"      | "1 3"     | "1s"       | "2s"
+  out        | "--out"       | "3"       | "a.svg"    | "b.svg"
+}
+
+fn Valued.spellings(self, value: Str) -> List<Text> {
+  long: List<Text> = ["{@option} {value}", "{@option}={value}"]
+  if self is :out { long + ["-o {value}", "-io{value}"] } else { long }
+}
+
+test "an option that takes a value can't be given twice, however it's spelled" with scenarios {
+  row = each(Valued.all)
+  first = each(row.spellings(row.value))
+  second = each(row.spellings(each(row.value, row.other)))
+  with_tool(() => {
+    CommandResult { exit_code, stdout, stderr } = run_command("{first} {row.rest} {second}")
+    expect exit_code == 2 and stdout == ""
+    expect stderr == "dots: {row.option} was given twice (see --help)\n"
+    expect read_file("a.svg") is none and read_file("b.svg") is none
+  })
+}
+
+test "repeating a flag is harmless" with scenarios {
+  with_tool(() => {
+    expect run_command("4 6 -i --interludes --repeat --repeat --out twice.svg") == CommandResult {}
+    expect read_file("twice.svg") == run_command("4 6 -i --repeat").stdout
+  })
+}
+
 const refusal = CommandResult {
   exit_code: 2,
   stderr: "dots: a count can have at most 1,000,000 dots, added up over all its pictures, so try smaller numbers or a shorter range (see --help)\n",
