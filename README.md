@@ -42,7 +42,8 @@ If a picture's dots are less than one pixel wide at 1600 by 900, `dots` still wr
 warns on standard error that they're too small to see, naming the first such number shown. It goes by
 the size of the dots: the prime 1861 is the first to get the warning, while 10000 gets none.
 
-It exits with 2 for a mistake on the command line, such as a count that's too big, and with 1 if it
+It exits with 2 for a mistake on the command line, such as a count that's too big, or an option with
+a value that's given twice. Repeating `--interludes` or `--repeat` is harmless. It exits with 1 if it
 can't write the SVG.
 
 ## How sure it is

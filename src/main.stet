@@ -106,7 +106,7 @@ fn main() -> u8 {
   claim warn_of_tiny_dots.calls.size <= 1
   claim before warn_of_tiny_dots(_) { io.save_or_print returned _ }
 
-  options = cli.read<Options>("dots") catch e { return cli.report(e) }
+  options = cli.read<Options>("dots", reject_repeats: true) catch e { return cli.report(e) }
   choice = options.choice()
   if scenes.is_too_big(choice, options.interludes) { return refuse_size() }
 
