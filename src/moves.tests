@@ -201,6 +201,27 @@ test "a ring that has to break up parts into runs of neighbors" {
   }
 }
 
+// Checks that the dots of each old ring that land in each new group were one run of neighbors.
+fn check_runs(from: Scene, to: Scene) {
+  seats = seats_between(from, to)
+  for (first, size) in groups_by_depth(from).last() else return {
+    for hosts in groups_by_depth(to) {
+      landings = List.filled_by(size, at => {
+        seats.get(first + at).map(seat => hosts.partition_point(host => host.0 <= seat))
+      })
+
+      var runs = landings.chunks_by(host => host).map(run => run[0])
+      if runs.size > 1 and runs[0] == runs[runs.size - 1] { _ = runs.pop() }  // A ring has no ends.
+      expect Set.of(runs).size == runs.size
+    }
+  }
+}
+
+test "no new group takes two separate pieces of a ring of 29" {
+  check_runs(scenes.factored(841), scenes.factored(220))
+  check_runs(scenes.factored(232, 29), scenes.factored(220, 29))
+}
+
 test "when a prime's ring breaks up, its arcs keep their order around the picture" {
   for prime in [11, 13, 17, 19, 23, 29, 47, 53, 59, 71, 89] {
     count = primes.prime_factors(prime + 1)[0]

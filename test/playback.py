@@ -365,6 +365,10 @@ check_count(1, 60, interludes=False, groups_of=3)
 check_count(84, 7, by=7, interludes=True, pace=2.5, repeat=True, groups_of=7)
 check_list([30, 30, 120, 1, 60, 15, 50, 240], interludes=False, groups_of=15)
 
+# In these, a ring's last pieces have to fill the gaps that others left.
+check_list([841, 220], interludes=False)
+check_list([232, 220], interludes=False, groups_of=29)
+
 assert [number for number in range(1800, 1870) if check_warning(number)] == [1861, 1867]
 assert check_warning(1840, 1880) == 1861
 assert check_warning(1868, 1858) == 1867
