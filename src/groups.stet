@@ -27,6 +27,11 @@ pub spec fn depth_count(scene: Scene) -> Int {
   }
 }
 
+// Which innermost ring a seat is on. A prime's picture is one ring.
+pub spec fn ring_of(scene: Scene, seat: Int) -> Int {
+  group_of(scene, depth_count(scene) - 1, seat)
+}
+
 // How many dots each group at one depth of a product has. At depth -1 that's all of them.
 pub spec fn size_at(factors: [Int], depth: Int) -> Int {
   primes.product(factors[min(max(depth + 1, 0), factors.size)..])

@@ -9,6 +9,7 @@ import ./figures { Point }
 import ./groups { Group }
 import ./pairing
 import ./pictures { Picture }
+import ./scenes { Scene }
 
 // Whether a list holds each of the numbers below its size once.
 pub spec fn is_shuffle(seats: [Int]) -> Bool {
@@ -29,11 +30,29 @@ fn has_each_once(seats: [Int]) -> Bool {
   true
 }
 
+// Whether the dots of one old ring that land in one new group were a run of neighbors: if two of
+// them land there, so does every dot between.
+pub spec fn keeps_runs(from: Scene, to: Scene, depth: Int, seats: [Int]) -> Bool {
+  every last in 0..min(from.number, seats.size) {
+    every first in 0..last {
+      host = groups.group_of(to, depth, seats[first])
+      if groups.ring_of(from, first) == groups.ring_of(from, last)
+          and groups.group_of(to, depth, seats[last]) == host {
+        every between in first..last { groups.group_of(to, depth, seats[between]) == host }
+      }
+    }
+  }
+}
+
 // Returns each dot's seat, which is its position in the new picture's list. The old picture's dots
 // come first, in their order, and then any that are new. If there are too many, the last ones get
 // no seat, and leave. That breaks one old group of each depth at most.
 pub fn regroup(from: Picture, to: Picture) -> List<Int> {
   claim result.size == to.dots.size and is_shuffle(result)
+  claim every depth in 0..groups.depth_count(to.scene) {
+    keeps_runs(from.scene, to.scene, depth, result)
+  }
+
   claim if from.scene == to.scene {
     every dot, seat in result { seat == dot }
   }

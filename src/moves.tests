@@ -1,7 +1,6 @@
 import ./choices
 import ./pictures { Grid }
 import ./primes
-import ./scenes { Scene }
 
 // Returns every group of a scene that has two dots or more, as its first dot and its size.
 fn all_groups(scene: Scene) -> List<(Int, Int)> {
@@ -220,6 +219,22 @@ fn check_runs(from: Scene, to: Scene) {
 test "no new group takes two separate pieces of a ring of 29" {
   check_runs(scenes.factored(841), scenes.factored(220))
   check_runs(scenes.factored(232, 29), scenes.factored(220, 29))
+}
+
+type RingSize = Int where 20 <= it <= 150
+type Filled = Int where 200 <= it <= 1200
+
+// Large rings that break up to fill a picture leave the most pieces over.
+test "rings part into runs of neighbors, whatever they fill" (least: RingSize, filled: Filled) {
+  set_time_limit(120s)
+  var size: Int = least
+  while primes.prime_factors(size).size > 1 { size += 1 }
+
+  for to in scenes.count(choices.range(filled, filled + 7), true) {
+    from = scenes.factored((to.number / size + 1) * size, size)
+    check_runs(from, to)
+    check_runs(to, from)
+  }
 }
 
 test "when a prime's ring breaks up, its arcs keep their order around the picture" {
