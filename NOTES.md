@@ -14,6 +14,7 @@ None.
 8. The same numbers in the same order give the same SVG, however they were asked for. `--groups-of` changes nothing where it changes no picture.
 9. With `--groups-of N`, the product picture of every multiple of N is made of groups of exactly N dots.
 10. Chromium draws every picture's dots in their places, at single and double pixel density, whatever else is in the count.
+11. In every move, the dots of one old ring that land in one new group, at any depth, were one run of neighbors.
 
 ## Other rules
 - The largest factor is the outermost ring, and the caption lists the factors from the outside in. But with `--groups-of N`, a multiple of N has N's factors innermost, and the others around them, each lot largest first.
@@ -23,7 +24,7 @@ None.
 - Nested pairs alternate between across and down, so a power of two is a grid.
 - An interlude comes after its number's product, each time that's shown and in either direction, with the smaller ring on the left. 2 has none, and nor does an odd number.
 - An interlude's two primes may be equal, so 10 is 5 + 5.
-- Old groups that join one ring sit side by side on it. A ring that has to break up parts into runs of neighbors. Rarely, two runs that weren't side by side land in one group, as from 841 to 220.
+- Old groups that join one ring sit side by side on it.
 - Going up, the extra dots grow from nothing in their places, in dark ink. Going down, the spare dots shrink to nothing where they sat, in their old color.
 - The dots that leave are the last ones, going clockwise around each ring. If only one of an interlude's rings can stay whole, it's the smaller, which fits in more of the new groups.
 - If a number comes twice running, with no interlude between, its dots stay still. Its caption and outlines still fade and come back.

@@ -71,6 +71,24 @@ pub fn membership(scene: Scene, depth: Int) -> List<Int> {
   }
 }
 
+// Returns each seat's group at every depth that has outlines, from the outside in.
+pub fn memberships(scene: Scene) -> List<List<Int>> {
+  claim result.size == depth_count(scene)
+  claim every depth, members in result { members == membership(scene, depth) }
+
+  depths = if scene.grouping is :product(factors) { max(factors.size - 1, 0) } else { 1 }
+  List.filled_by(depths, depth => membership(scene, depth))
+}
+
+// Returns each seat's innermost ring.
+pub fn ring_membership(scene: Scene) -> List<Int> {
+  claim result.size == scene.number
+  claim every seat, ring in result { ring == ring_of(scene, seat) }
+
+  :product(factors) = scene.grouping else return membership(scene, 0)
+  if factors.size < 2 { List.filled(scene.number, 0) } else { membership(scene, factors.size - 2) }
+}
+
 pub data Group {
   first: Int,
   size: Int,

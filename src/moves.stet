@@ -3,6 +3,7 @@
 // Each new group shares the old groups that it was given among its own parts, largest first, and
 // only breaks up one that no part has room for. In a product each group's size divides the next
 // larger one's, so that order keeps as many groups whole as any could, at every depth at once.
+// Last, the dots of each broken ring trade seats, so that each new group gets one run of them.
 import math { tau }
 import vectors { vec2 }
 import ./figures { Point }
@@ -44,6 +45,36 @@ pub spec fn keeps_runs(from: Scene, to: Scene, depth: Int, seats: [Int]) -> Bool
   }
 }
 
+// Whether the items that are alike all stand together.
+fn is_in_runs(items: [(Int, Int)]) -> Bool {
+  claim if result {
+    every last in 0..items.size {
+      every first in 0..last {
+        if items[first] == items[last] {
+          every between in first..last { items[between] == items[first] }
+        }
+      }
+    }
+  }
+
+  var seen = Set<(Int, Int)>()
+  for at, item in items {
+    if at > 0 and item == items[at - 1] { continue }
+    if seen.has(item) { return false }
+    seen.add(item)
+  }
+
+  true
+}
+
+// Reorders one ring's seats so that those in each new group stand together, at every depth. Seats
+// that already do are left as they are.
+fn in_runs(seats: [Int], memberships: [List<Int>]) -> List<Int> {
+  if seats.size <= 2 or memberships.is_empty() { return copy seats }
+  shares = seats.group_by(seat => memberships[0][seat]).values()
+  shares.flat_map(share => in_runs(share, memberships[1..]))
+}
+
 // Returns each dot's seat, which is its position in the new picture's list. The old picture's dots
 // come first, in their order, and then any that are new. If there are too many, the last ones get
 // no seat, and leave. That breaks one old group of each depth at most.
@@ -63,9 +94,22 @@ pub fn regroup(from: Picture, to: Picture) -> List<Int> {
   var move = Move { starts: points(from), goals: points(to), seats: List.filled(staying, 0) }
   move.fill(groups.outermost(to.scene), groups.cut_off(groups.outermost(from.scene), staying))
 
-  seats = move.seats + move.vacant
+  // Each ring keeps the seats that it was given, so every group that was whole still is.
+  (rings, memberships) = (groups.ring_membership(from.scene), groups.memberships(to.scene))
+  var seats = List<Int>()
+  for ring in rings[..staying].chunks_by(ring => ring) {
+    seats.append(in_runs(move.seats[seats.size..seats.size + ring.size], memberships))
+  }
+
+  seats.append(move.vacant)
   if seats.size != to.dots.size or not has_each_once(seats) {
     panic("each seat should get one dot")
+  }
+
+  for hosts in memberships {
+    if not is_in_runs(List.filled_by(staying, dot => (rings[dot], hosts[seats[dot]]))) {
+      panic("a ring should part into runs of neighbors")
+    }
   }
 
   seats

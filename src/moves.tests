@@ -253,5 +253,10 @@ test "no dot moves if the picture stays the same" {
   }
 }
 
+expect in_runs([0, 4, 2, 5, 1], [[0, 0, 0, 0, 1, 1], [0, 0, 1, 1, 2, 2]]) == [0, 1, 2, 4, 5]
+expect in_runs([5, 4, 1, 0, 3], [[0, 0, 0, 0, 1, 1], [0, 0, 1, 1, 2, 2]]) == [5, 4, 1, 0, 3]
+
+expect is_in_runs([(0, 1), (0, 1), (0, 2), (1, 1)]) and not is_in_runs([(0, 1), (0, 2), (0, 1)])
+
 expect has_each_once([2, 0, 1])
 expect not has_each_once([0, 0, 1]) and not has_each_once([1, 2, 3])
