@@ -18,7 +18,7 @@ None.
 
 ## Other rules
 - The largest factor is the outermost ring, and the caption lists the factors from the outside in. But with `--groups-of N`, a multiple of N has N's factors innermost, and the others around them, each lot largest first.
-- If N isn't prime, each group of N is nested as N's own picture is, which keeps rule 3. So with `--groups-of 6`, 12 is "12 = 2 × 3 × 2", "2 groups of 3 pairs".
+- If N isn't prime, each group of N is nested as N's own picture is, which keeps rule 3. So with `--groups-of 6`, 12 is "12 = 2 × 3 × 2", "2 groups of 3 pairs". A caption lists only primes.
 - A prime is always one ring, however small that makes its dots.
 - A prime's caption is like "13 is prime", and the caption of 1 is "1".
 - Nested pairs alternate between across and down, so a power of two is a grid.

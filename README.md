@@ -35,8 +35,17 @@ up. If it isn't prime, each group is nested like N's own picture, so 12 in group
 
 A count can have at most 1,000,000 dots, added up over all the pictures shown, interludes included.
 That's 1 to 1,413, or 1 to 1,154 with interludes. A bigger one is refused at once. The file grows
-with the dots: with interludes, 1 to 100 is 1.4 MB and 1 to 1,000 is 130 MB. A screen gives out
-sooner: beyond a few hundred, a browser may play the count jerkily, and a prime's dots run together.
+with the dots: with interludes, 1 to 100 is 1.4 MB and 1 to 1,000 is 137 MB. A screen gives out
+sooner: beyond a few hundred, a prime's dots run together.
+
+A heavy count may play jerkily, freeze or skip pictures, and gets no warning of that. Round numbers
+are much lighter than ones with a large prime factor. In Chromium without a GPU, these were seen to
+open within 2 seconds, and to play with no freeze of a second:
+- `--numbers 10000,1000,100,10,1`, reversed or with interludes, and the same list from 100000 down
+- doubling from 1 to 4096, `1000 10000 --by 1000`, and `--numbers 9973,5000,7919`
+- `1 100 --interludes`, of which only parts were watched
+
+But `1 500 --interludes` took 4 seconds to open, and `1000 10000 --by 999` froze and skipped pictures.
 
 If a picture's dots are less than one pixel wide at 1600 by 900, `dots` still writes the SVG, and
 warns on standard error that they're too small to see, naming the first such number shown. It goes by
@@ -49,8 +58,7 @@ can't write the SVG.
 ## How sure it is
 The proofs and checks start once the command line has been read. They cover the pictures, the pace
 and `--repeat` as they're handed to the SVG writer. They say nothing of what it puts in the file,
-including each circle's color, or of how a browser draws that. Chromium is known to pile up the dots
-of numbers in the hundreds of thousands (see REVIEWS.md).
+including each dot's color, or of how a browser draws that.
 
 **Proved**
 - Exactly the numbers asked for are shown, in their order. A range never passes LAST, and doesn't
@@ -80,6 +88,8 @@ stops, and writes nothing, if one fails.
 - Each dot lies wholly inside its own group's outline at every depth, and each inner outline lies
   inside one of the depth above.
 - After each move, every place in the picture has exactly one dot.
+- In each move, the dots of one old ring that land in one new group, at any depth, were one run of
+  neighbors.
 
 Outlines are checked to a tenth of a pixel or finer, on a screen of 1600 by 900.
 
@@ -89,17 +99,21 @@ Outlines are checked to a tenth of a pixel or finer, on a screen of 1600 by 900.
 - That rings are round and evenly spaced, and that pictures are sized to fill the screen.
 - That the captions match the pictures, and fit on the screen.
 - Reading the range, the list or `--groups-of` from the command line, and what's said of each mistake.
-- That the same numbers give the same SVG however they're asked for, and that counts give the files
-  that they always have without `--groups-of`, or where it changes no picture.
+- That the same numbers give the same SVG however they're asked for, and that `--groups-of` changes
+  nothing where it changes no picture. test/unchanged.py pins the pictures and moves of 17 counts.
 - That the farthest jumps are written without a long wait. The slowest that we know takes 12 seconds.
 - That a refusal comes at once, and what it says.
 - That the warning comes just when the file has dots under a pixel wide, and names the first number.
 - That up to 337 groups all get different colors.
-- That moves keep as many groups whole as there's room for, from the outside in, and keep neighbors
-  together on a ring. Rarely, two separate pieces of a broken ring land in one group.
+- That moves keep as many groups whole as there's room for, from the outside in, and that groups
+  that join one ring sit side by side on it.
 - That a times table's groups stay whole from one multiple's product to another's, up to 12 × 12.
 - Writing the SVG and its timing. test/playback.py plays the file for 1 to 130, every move between
   two numbers up to 24, the times tables up to 12, and a few other ranges and lists, at several
   paces and with `--repeat`. It counts, measures and groups the dots through each whole rest, reads
   their colors, follows each one through every move, and looks at what a viewer that can't animate
-  would show. It reads the file itself, and no test uses a browser.
+  would show. It reads the file itself, without a browser.
+- How Chromium draws and plays the file. No other browser was tried. test/browser.py looks at small
+  pictures in counts with huge ones, at single and double density. Two more scripts take minutes, and
+  are run by hand, as in `PROGRAM=out/dots slow/huge.py`. That one looks at pictures of up to
+  1,000,000 dots, and slow/lessons.py times five short lessons as they play.

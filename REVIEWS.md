@@ -66,6 +66,8 @@ One bug found, in numbers far beyond a classroom's. None found in the new option
 - **The largest inputs.** None of 385 lists near the limit panicked. The slowest took 13 seconds.
 
 ### For the owner to decide
+The owner has since settled this, and the bug is mended. NOTES.md and README.md have the rules.
+
 1. **May the files of very large numbers change?** The bug can't be mended while every count stays
    the same, byte for byte (rule 8 in NOTES.md). Such files barely open anyway: Chromium without a GPU
    gave no screenshot of `dots 1000000` in 3 minutes, or of `--numbers 14,300007 -i` in 5.
@@ -121,6 +123,8 @@ One bug found, in short counts that reach the thousands. None found in the pictu
   standard output. On four counts, `stet release` gave the same bytes as `stet build`.
 
 ### For the owner to decide
+The owner has since settled this, and the bug is mended. NOTES.md and README.md have the rules.
+
 1. **May the files change, to mend the freeze?** As with the last review's bug, that goes against
    rule 8 in NOTES.md, but here for numbers that a teacher might well choose. If they may not, should
    such a count get a warning? NOTES.md says that a long count gets none for playing jerkily, but
