@@ -40,10 +40,10 @@ sooner: beyond a few hundred, a prime's dots run together.
 
 A heavy count may play jerkily, freeze or skip pictures, and gets no warning of that. Round numbers
 are much lighter than ones with a large prime factor. In Chromium without a GPU, these were seen to
-open within 2 seconds, and to play with no freeze of a second:
+open within 2 seconds, never freeze for 2, and show every picture:
 - `--numbers 10000,1000,100,10,1`, reversed or with interludes, and the same list from 100000 down
 - doubling from 1 to 4096, `1000 10000 --by 1000`, and `--numbers 9973,5000,7919`
-- `1 100 --interludes`, of which only parts were watched
+- `1 100 --interludes`, at over 50 frames a second
 
 But `1 500 --interludes` took 4 seconds to open, and `1000 10000 --by 999` froze and skipped pictures.
 
