@@ -17,29 +17,18 @@ None.
 11. In every move, the dots of one old ring that land in one new group, at any depth, were one run of neighbors.
 
 ## Other rules
-- The largest factor is the outermost ring, and the caption lists the factors from the outside in. But with `--groups-of N`, a multiple of N has N's factors innermost, and the others around them, each lot largest first.
-- If N isn't prime, each group of N is nested as N's own picture is, which keeps rule 3. So with `--groups-of 6`, 12 is "12 = 2 × 3 × 2", "2 groups of 3 pairs". A caption lists only primes.
-- A prime is always one ring, however small that makes its dots.
-- A prime's caption is like "13 is prime", and the caption of 1 is "1".
-- Nested pairs alternate between across and down, so a power of two is a grid.
-- An interlude comes after its number's product, each time that's shown and in either direction, with the smaller ring on the left. 2 has none, and nor does an odd number.
-- An interlude's two primes may be equal, so 10 is 5 + 5.
-- Old groups that join one ring sit side by side on it.
-- Going up, the extra dots grow from nothing in their places, in dark ink. Going down, the spare dots shrink to nothing where they sat, in their old color.
-- The dots that leave are the last ones, going clockwise around each ring. If only one of an interlude's rings can stay whole, it's the smaller, which fits in more of the new groups.
-- If a number comes twice running, with no interlude between, its dots stay still. Its caption and outlines still fade and come back.
+- A prime is always one ring, however small that makes its dots. Nested pairs alternate between across and down, so a power of two is a grid.
+- A caption lists only primes, from the outside in, and says under them how to read the picture. So 12 with `--groups-of 6` is "2 groups of 3 pairs". A prime's caption is like "13 is prime", and the caption of 1 is "1".
+- Each outermost group has its own color, though beyond 337 groups neighbors may share a shade. A prime's ring is a rainbow.
+- An interlude has its smaller ring on the left, and its two primes may be equal, so 10 is 5 + 5. An odd number has no interlude, and nor does 2.
+- Dots that join grow from nothing in their places. Dots that leave keep their color, and are the last ones, going clockwise around each ring. If only one of an interlude's rings can stay whole, it's the smaller, which fits in more of the new groups.
 - Dots may pass over each other while they travel.
-- Each outermost group has its own color, and a prime's ring is a rainbow. Beyond 337 groups, neighbors may share a shade.
-- A picture rests for half of the pace. Its caption and outlines fade as the dots leave, and the next ones appear once they've arrived.
+- A picture rests for half of the pace. Its caption and outlines fade as the dots leave, and the next ones appear once they've arrived. They do so even if the same picture comes twice running, and its dots stay still.
 - The count ends on its last picture and stays there. With `--repeat`, it cuts straight back to the first.
 - A viewer that can't animate shows the first picture.
-- A number, a step, the N of `--groups-of` or an item of `--numbers` above 9223372036854775807 can't be read, and is a mistake on the command line.
-- An item of `--numbers` with a leading zero is a mistake even after a plus sign, as in `+08`. FIRST, LAST and the other options' numbers may have leading zeros.
+- Any number above 9223372036854775807 can't be read, and is a mistake on the command line. So is a leading zero in an item of `--numbers`, even after a plus sign, as in `+08`. Other numbers may have leading zeros.
+- A refusal for size is one line, which gives the limit and suggests smaller numbers or a shorter range. Any other mistake on the command line is reported in its place.
 - An allowed count is written in seconds, however far it jumps.
-- A refusal for size comes at once, for any numbers that the command can read. Its one line gives the limit, and suggests smaller numbers or a shorter range. Any other mistake on the command line is reported in its place.
-- If a resting picture's dots are less than one pixel wide, as the file draws them at 1600 by 900, the SVG is written all the same and the exit code is 0. One line on standard error, which begins "dots: warning:", names the first such number, in the order shown, in plain digits. An interlude counts as a picture of its number, so 4096 gets the warning only with `--interludes`.
-- A run that's refused, or can't write its SVG, gives only its error, and no warning.
-- In Chromium without a GPU, `--numbers 10000,1000,100,10,1` opens within 2 seconds, never freezes for 2, and shows every picture at rest. So does that list reversed or with `--interludes`, doubling from 1 to 4096, and `1000 10000 --by 1000`.
-- A heavier count gets no warning that it may play jerkily, freeze or skip pictures.
+- The warning of tiny dots is one line, which begins "dots: warning:" and has its number in plain digits, and the exit code stays 0. An interlude counts as a picture of its number, so 4096 gets the warning only with `--interludes`.
 - Chromium paints dots that are under a pixel wide in a stronger color than their size calls for.
 - Ctrl-C during a save may leave a hidden partial file beside the `--out` file.
