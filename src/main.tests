@@ -21,6 +21,68 @@ test "one picture is still, and a range plays once unless it's told to repeat" w
   })
 }
 
+test "four and its interlude, repeating at a chosen pace, give exactly this file" with scenarios {
+  stdout = """
+    <svg xmlns="http://www.w3.org/2000/svg" viewBox="0 0 1600 900" style="background:#fffcf5" font-family="Verdana, DejaVu Sans, sans-serif" text-anchor="middle">
+    <title>Dots dance into factors</title>
+    <rect width="1600" height="900" fill="#fffcf5"/>
+    <g class="scene" style="will-change:opacity" opacity="1">
+    <animate attributeName="opacity" dur="3.75s" repeatCount="indefinite" calcMode="spline" keyTimes="0;0.3333;0.4;1" keySplines=".5 0 .5 1;.5 0 .5 1;.5 0 .5 1" values="1;1;0;0"/><g transform="scale(0.1)" stroke-linecap="round" stroke-linejoin="round">
+    <path fill="#ddd4bf" stroke="#ddd4bf" stroke-width="1918" d="M7181 2554L8819 2554ZM8819 4746L7181 4746Z"/>
+    </g>
+    <text x="800" y="810" font-size="80" fill="#26304a">4 = 2 × 2</text>
+    <text x="800" y="868" font-size="38" fill="#5d6680">2 pairs</text>
+    </g>
+    <g class="scene" style="will-change:opacity" opacity="0">
+    <animate attributeName="opacity" dur="3.75s" repeatCount="indefinite" calcMode="spline" keyTimes="0;0.6;0.6667;1" keySplines=".5 0 .5 1;.5 0 .5 1;.5 0 .5 1" values="0;0;1;1"/><g transform="scale(0.1)" stroke-linecap="round" stroke-linejoin="round">
+    <path fill="#ddd4bf" stroke="#ddd4bf" stroke-width="1918" d="M6767 4469L6767 2831ZM9233 4469L9233 2831Z"/>
+    </g>
+    <text x="800" y="810" font-size="80" fill="#26304a">4 = 2 + 2</text>
+    <text x="800" y="868" font-size="38" fill="#5d6680">two primes</text>
+    </g>
+    <g id="dots" transform="scale(0.1)" fill="none" stroke-linecap="round">
+    <path d="M8819 2554h0M7181 2554h0" stroke-width="1400" stroke="#e63946"><animate attributeName="d" dur="3.75s" repeatCount="indefinite" calcMode="spline" keyTimes="0;0.3333;0.6;1" keySplines=".5 0 .5 1;.5 0 .5 1;.5 0 .5 1" values="M8819 2554h0M7181 2554h0;M8819 2554h0M7181 2554h0;M6767 2831h0M6767 4469h0;M6767 2831h0M6767 4469h0"/></path>
+    <path d="M7181 4746h0M8819 4746h0" stroke-width="1400" stroke="#0096aa"><animate attributeName="d" dur="3.75s" repeatCount="indefinite" calcMode="spline" keyTimes="0;0.3333;0.6;1" keySplines=".5 0 .5 1;.5 0 .5 1;.5 0 .5 1" values="M7181 4746h0M8819 4746h0;M7181 4746h0M8819 4746h0;M9233 4469h0M9233 2831h0;M9233 4469h0M9233 2831h0"/></path>
+    </g>
+    </svg>
+
+    """
+  with_tool(() => {
+    expect run_command("4 --interludes --pace 2.5s --repeat") == CommandResult { stdout }
+  })
+}
+
+test "a list in which a dot leaves and a picture comes twice gives exactly this file"
+    with scenarios {
+  stdout = """
+    <svg xmlns="http://www.w3.org/2000/svg" viewBox="0 0 1600 900" style="background:#fffcf5" font-family="Verdana, DejaVu Sans, sans-serif" text-anchor="middle">
+    <title>Dots dance into factors</title>
+    <rect width="1600" height="900" fill="#fffcf5"/>
+    <g class="scene" style="will-change:opacity" opacity="1">
+    <animate attributeName="opacity" dur="10s" fill="freeze" calcMode="spline" keyTimes="0;0.2;0.24;1" keySplines=".5 0 .5 1;.5 0 .5 1;.5 0 .5 1" values="1;1;0;0"/><text x="800" y="810" font-size="80" fill="#26304a">3 is prime</text>
+    <text x="800" y="868" font-size="38" fill="#5d6680">one ring of 3</text>
+    </g>
+    <g class="scene" style="will-change:opacity" opacity="0">
+    <animate attributeName="opacity" dur="10s" fill="freeze" calcMode="spline" keyTimes="0;0.36;0.4;0.6;0.64;1" keySplines=".5 0 .5 1;.5 0 .5 1;.5 0 .5 1;.5 0 .5 1;.5 0 .5 1" values="0;0;1;1;0;0"/><text x="800" y="810" font-size="80" fill="#26304a">2 is prime</text>
+    <text x="800" y="868" font-size="38" fill="#5d6680">one pair</text>
+    </g>
+    <g class="scene" style="will-change:opacity" opacity="0">
+    <animate attributeName="opacity" dur="10s" fill="freeze" calcMode="spline" keyTimes="0;0.76;0.8;1" keySplines=".5 0 .5 1;.5 0 .5 1;.5 0 .5 1" values="0;0;1;1"/><text x="800" y="810" font-size="80" fill="#26304a">2 is prime</text>
+    <text x="800" y="868" font-size="38" fill="#5d6680">one pair</text>
+    </g>
+    <g id="dots" transform="scale(0.1)" fill="none" stroke-linecap="round">
+    <path d="M8000 2941h0" stroke-width="1400" stroke="#e63946"><animate attributeName="d" dur="10s" fill="freeze" calcMode="spline" keyTimes="0;0.2;0.36;1" keySplines=".5 0 .5 1;.5 0 .5 1;.5 0 .5 1" values="M8000 2941h0;M8000 2941h0;M8000 2831h0;M8000 2831h0"/></path>
+    <path d="M8819 4359h0" stroke-width="1400" stroke="#4ca83c"><animate attributeName="d" dur="10s" fill="freeze" calcMode="spline" keyTimes="0;0.2;0.36;1" keySplines=".5 0 .5 1;.5 0 .5 1;.5 0 .5 1" values="M8819 4359h0;M8819 4359h0;M8000 4469h0;M8000 4469h0"/><animate attributeName="stroke" dur="10s" fill="freeze" calcMode="spline" keyTimes="0;0.36;0.4;1" keySplines=".5 0 .5 1;.5 0 .5 1;.5 0 .5 1" values="#4ca83c;#4ca83c;#0096aa;#0096aa"/></path>
+    <path d="M7181 4359h0" stroke-width="1400" stroke="#3464dc"><animate attributeName="stroke-width" dur="10s" fill="freeze" calcMode="spline" keyTimes="0;0.2;0.36;1" keySplines=".5 0 .5 1;.5 0 .5 1;.5 0 .5 1" values="1400;1400;0;0"/></path>
+    </g>
+    </svg>
+
+    """
+  with_tool(() => {
+    expect run_command("--numbers 3,2,2") == CommandResult { stdout }
+  })
+}
+
 fn captions(svg: Str) -> List<Text> {
   lines = svg.lines().filter(line => line.contains(`y="810"`))
   lines.filter_map(line => "{try line.trim_suffix("</text>").cut_last('>').1}")
@@ -118,7 +180,7 @@ test "--out saves what would have been printed" with scenarios {
 
 test "a file that can't be saved is reported" with scenarios {
   with_tool(() => {
-    expect run_command("5 -o nowhere/count.svg") == CommandResult {
+    expect run_command("5 {each("-o", "--out")} nowhere/count.svg") == CommandResult {
       exit_code: 1,
       stderr: "dots: \"nowhere/count.svg\": no such file or folder\n",
     }
@@ -134,13 +196,14 @@ table Mistake     | arguments: Str                      | message: Str {
   negative        | "-3 5"                              | "FIRST"
   not_a_number    | "1 ten"                             | "LAST"
   no_time         | "1 5 --pace 0s"                     | "more than 0s"
-  big_no_time     | "2000000 --pace 0s"                 | "more than 0s"
+  big_no_time     | "2000000 --pace 0s"                 | "--pace: has to be more than 0s"
   unreadable      | "9223372036854775808"               | "FIRST is out of range"
   zero_step       | "1 9 --by 0"                        | "--by must be at least 1"
   step_back       | "9 1 --by -2"                       | "--by must be at least 1"
   half_step       | "1 9 --by 1.5"                      | "--by has to be an integer"
   no_step         | "1 9 --by"                          | "--by needs a value"
   no_last         | "7 --by 1"                          | "--by needs a LAST"
+  table_no_last   | "7 --by 7"                          | "--by needs a LAST"
   big_no_last     | "2000000 --by 7"                    | "--by needs a LAST"
   only_a_step     | "--by 7"                            | "FIRST or --numbers is needed"
   no_list         | "--numbers"                         | "--numbers needs a value"
@@ -284,6 +347,7 @@ table DotSize      | arguments: Str                    | first_tiny: Int? {
   looks_blank      | "10007"                           | 10007
   two_tiny_primes  | "1858 1868"                       | 1861
   among_interludes | "1858 1862 --interludes --repeat" | 1861
+  only_interlude   | "4096 --interludes"               | 4096
   downward         | "1868 1858"                       | 1867
   in_a_list        | "--numbers 12,1867,1871,1861"     | 1867
   stepped_over     | "1858 1868 --by 2"                | none
