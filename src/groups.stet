@@ -1,9 +1,12 @@
-// The nesting of a picture's dots, as runs of their positions in the picture's list.
+// The nesting of a picture's dots. A seat is a position in the picture's list of dots, and each
+// group has a run of seats. There are two ways to look at it:
+// - A `Level` is all the groups at one depth, and says which of them a seat is in.
+// - A `Group` is one run of seats, and can be taken apart into the groups inside it.
+// The spec functions come first, and define the nesting that both are held to.
 import ./primes
 import ./scenes { Scene }
 
 // Which group a seat belongs to, among all those at one depth. Depth 0 has the outermost groups.
-// The runs below, the colors and the outlines are each held to this one definition.
 pub spec fn group_of(scene: Scene, depth: Int, seat: Int) -> Int {
   match scene.grouping {
     :product(factors) => seat / size_at(factors, depth)
@@ -28,7 +31,7 @@ pub spec fn depth_count(scene: Scene) -> Int {
 }
 
 // Which innermost ring a seat is on. A prime's picture is one ring.
-pub spec fn ring_of(scene: Scene, seat: Int) -> Int {
+pub spec fn innermost_group_of(scene: Scene, seat: Int) -> Int {
   group_of(scene, depth_count(scene) - 1, seat)
 }
 
@@ -57,36 +60,38 @@ pub proof fn has_depth_for(scene: Scene, size: primes.Number) {
   }
 }
 
-// Returns each seat's group, at a depth that has outlines.
-pub fn membership(scene: Scene, depth: Int) -> List<Int> {
-  claim result.size == scene.number
-  claim every seat, group in result { group == group_of(scene, depth, seat) }
+// The groups at one depth, in order. Each has `size` seats, except that the last has all the rest,
+// which in an interlude may be more.
+pub data Level { count: primes.Number, size: primes.Number }
+
+// At depth -1, a product's whole picture is one group.
+pub fn level(scene: Scene, depth: Int) -> Level {
+  require depth >= -1
+  claim result.count == count_at(scene, depth) and result.is_at(scene, depth)
 
   match scene.grouping {
     :product(factors) => {
-      size = inner_sizes(factors)[depth]
-      List.filled_by(scene.number, seat => seat / size)
+      split = min(depth + 1, factors.size)
+      proof primes.products_multiply(factors[..split], factors[split..])
+      count = multiply(factors[..split])
+      Level { count, size: scene.number / count }
     }
-    :sum(pair) => List.filled(pair.small, 0) + List.filled(pair.large, 1)
+    :sum(pair) => Level { count: 2, size: pair.small }
   }
 }
 
-// Returns each seat's group at every depth that has outlines, from the outside in.
-pub fn memberships(scene: Scene) -> List<List<Int>> {
-  claim result.size == depth_count(scene)
-  claim every depth, members in result { members == membership(scene, depth) }
+fn multiply(factors: [Int]) -> Int {
+  claim result == primes.product(factors)
 
-  depths = if scene.grouping is :product(factors) { max(factors.size - 1, 0) } else { 1 }
-  List.filled_by(depths, depth => membership(scene, depth))
+  [first, ..] = factors else return 1
+  first * multiply(factors[1..])
 }
 
-// Returns each seat's innermost ring.
-pub fn ring_membership(scene: Scene) -> List<Int> {
-  claim result.size == scene.number
-  claim every seat, ring in result { ring == ring_of(scene, seat) }
+pub fn Level.group_holding(self, seat: Int) -> Int { min(seat / @size, @count - 1) }
 
-  :product(factors) = scene.grouping else return membership(scene, 0)
-  if factors.size < 2 { List.filled(scene.number, 0) } else { membership(scene, factors.size - 2) }
+// Whether a level puts each of a scene's seats in its own group at one depth.
+pub spec fn Level.is_at(self, scene: Scene, depth: Int) -> Bool {
+  every seat in 0..scene.number { @group_holding(seat) == group_of(scene, depth, seat) }
 }
 
 pub data Group {

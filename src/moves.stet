@@ -7,7 +7,7 @@
 import math { tau }
 import vectors { vec2 }
 import ./figures { Point }
-import ./groups { Group }
+import ./groups { Group, Level }
 import ./pairing
 import ./pictures { Picture }
 import ./scenes { Scene }
@@ -37,7 +37,7 @@ pub spec fn keeps_runs(from: Scene, to: Scene, depth: Int, seats: [Int]) -> Bool
   every last in 0..min(from.number, seats.size) {
     every first in 0..last {
       host = groups.group_of(to, depth, seats[first])
-      if groups.ring_of(from, first) == groups.ring_of(from, last)
+      if groups.innermost_group_of(from, first) == groups.innermost_group_of(from, last)
           and groups.group_of(to, depth, seats[last]) == host {
         every between in first..last { groups.group_of(to, depth, seats[between]) == host }
       }
@@ -69,10 +69,10 @@ fn is_in_runs(items: [(Int, Int)]) -> Bool {
 
 // Reorders one ring's seats so that those in each new group stand together, at every depth. Seats
 // that already do are left as they are.
-fn in_runs(seats: [Int], memberships: [List<Int>]) -> List<Int> {
-  if seats.size <= 2 or memberships.is_empty() { return copy seats }
-  shares = seats.group_by(seat => memberships[0][seat]).values()
-  shares.flat_map(share => in_runs(share, memberships[1..]))
+fn in_runs(seats: [Int], levels: [Level]) -> List<Int> {
+  if seats.size <= 2 or levels.is_empty() { return copy seats }
+  shares = seats.group_by(seat => levels[0].group_holding(seat)).values()
+  shares.flat_map(share => in_runs(share, levels[1..]))
 }
 
 // Returns each dot's seat, which is its position in the new picture's list. The old picture's dots
@@ -95,10 +95,11 @@ pub fn regroup(from: Picture, to: Picture) -> List<Int> {
   move.fill(groups.outermost(to.scene), groups.cut_off(groups.outermost(from.scene), staying))
 
   // Each ring keeps the seats that it was given, so every group that was whole still is.
-  (rings, memberships) = (groups.ring_membership(from.scene), groups.memberships(to.scene))
+  (old_rings, levels) = (from.rings(), to.levels())
+  rings = List.filled_by(staying, dot => old_rings.group_holding(dot))
   var seats = List<Int>()
-  for ring in rings[..staying].chunks_by(ring => ring) {
-    seats.append(in_runs(move.seats[seats.size..seats.size + ring.size], memberships))
+  for ring in rings.chunks_by(ring => ring) {
+    seats.append(in_runs(move.seats[seats.size..seats.size + ring.size], levels))
   }
 
   seats.append(move.vacant)
@@ -106,8 +107,10 @@ pub fn regroup(from: Picture, to: Picture) -> List<Int> {
     panic("each seat should get one dot")
   }
 
-  for hosts in memberships {
-    if not is_in_runs(List.filled_by(staying, dot => (rings[dot], hosts[seats[dot]]))) {
+  for hosts in levels {
+    if not is_in_runs(
+      List.filled_by(staying, dot => (rings[dot], hosts.group_holding(seats[dot])))
+    ) {
       panic("a ring should part into runs of neighbors")
     }
   }

@@ -253,8 +253,10 @@ test "no dot moves if the picture stays the same" {
   }
 }
 
-expect in_runs([0, 4, 2, 5, 1], [[0, 0, 0, 0, 1, 1], [0, 0, 1, 1, 2, 2]]) == [0, 1, 2, 4, 5]
-expect in_runs([5, 4, 1, 0, 3], [[0, 0, 0, 0, 1, 1], [0, 0, 1, 1, 2, 2]]) == [5, 4, 1, 0, 3]
+const fours_and_pairs = [Level { count: 2, size: 4 }, Level { count: 4, size: 2 }]
+
+expect in_runs([0, 4, 2, 5, 1], fours_and_pairs) == [0, 1, 2, 4, 5]
+expect in_runs([5, 4, 1, 0, 3], fours_and_pairs) == [5, 4, 1, 0, 3]
 
 expect is_in_runs([(0, 1), (0, 1), (0, 2), (1, 1)]) and not is_in_runs([(0, 1), (0, 2), (0, 1)])
 

@@ -37,11 +37,8 @@ pub fn dot(scene: Scene, seat: Int) -> Text {
   require 0 <= seat < scene.number
   claim result == hue(groups.group_of(scene, 0, seat), groups.count_at(scene, 0))
 
-  match scene.grouping {
-    :product([]) => hue(0, 1)
-    :product([count, ..]) => hue(seat / (scene.number / count), count)
-    :sum(pair) => hue(if seat < pair.small { 0 } else { 1 }, 2)
-  }
+  outermost = groups.level(scene, 0)
+  hue(outermost.group_holding(seat), outermost.count)
 }
 
 test "twelve has three colors, four dots of each" {

@@ -2,7 +2,7 @@
 // checked here can't be undone by rounding later.
 import vectors { vec2 }
 import ./figures { Figure, Outline, Point }
-import ./groups
+import ./groups { Level }
 import ./primes { Number }
 import ./scenes { Scene }
 import ./shapes { Shape, Spot }
@@ -77,6 +77,23 @@ pub proof fn order_shows_table(picture: Picture, size: Number) {
   if scene.grouping is :product(_) and size < scene.number and scene.number % size == 0 {
     groups.has_depth_for(scene, size)
   }
+}
+
+// Returns the groups at each depth that has outlines, from the outside in.
+pub fn Picture.levels(self) -> List<Level> {
+  claim result.size == groups.depth_count(@scene)
+  claim every depth, level in result { level.is_at(@scene, depth) }
+
+  List.filled_by(@layers.size, depth => groups.level(@scene, depth))
+}
+
+// Returns the innermost groups. A prime's picture is one ring.
+pub fn Picture.rings(self) -> Level {
+  claim every seat in 0..@scene.number {
+    result.group_holding(seat) == groups.innermost_group_of(@scene, seat)
+  }
+
+  groups.level(@scene, @layers.size - 1)
 }
 
 // Whether the dots are less than one pixel wide.
@@ -165,11 +182,12 @@ pub spec fn encloses_groups(
 }
 
 fn holds_groups(layer: [Shape], scene: Scene, depth: Int, dots: [Spot], radius: Int) -> Bool {
+  require dots.size == scene.number
   claim if result { encloses_groups(layer, scene, depth, dots, radius) }
 
-  membership = groups.membership(scene, depth)
+  level = groups.level(scene, depth)
   for seat, dot in dots {
-    if not layer[membership[seat]].holds_disc(dot, radius) { return false }
+    if not layer[level.group_holding(seat)].holds_disc(dot, radius) { return false }
   }
 
   true
