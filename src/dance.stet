@@ -3,11 +3,12 @@
 import ./moves
 import ./pictures { Grid, Picture }
 import ./scenes { Scene }
+import ./seating
 
 // A resting picture, and the seat that each dot takes in it. The dots that stay are listed by their
 // seats in the picture before, and then come any that join.
 pub type Frame { pub readonly picture: Picture, pub readonly seats: List<Int> }
-  claim @seats.size == @picture.dots.size and moves.is_shuffle(@seats)
+  claim @seats.size == @picture.dots.size and seating.is_shuffle(@seats)
 
 // A dot goes by the frame that it joins in, and its position in that frame's list of seats.
 pub data Dot { joins: Int, index: Int }

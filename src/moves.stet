@@ -1,87 +1,19 @@
 // Chooses where each dot goes when one picture turns into the next.
-//
-// Each new group shares the old groups that it was given among its own parts, largest first, and
-// only breaks up one that no part has room for. In a product each group's size divides the next
-// larger one's, so that order keeps as many groups whole as any could, at every depth at once.
-// Last, the dots of each broken ring trade seats, so that each new group gets one run of them.
 import math { tau }
 import vectors { vec2 }
 import ./figures { Point }
 import ./groups { Group, Level }
 import ./pairing
 import ./pictures { Picture }
-import ./scenes { Scene }
-
-// Whether a list holds each of the numbers below its size once.
-pub spec fn is_shuffle(seats: [Int]) -> Bool {
-  every i in 0..seats.size {
-    0 <= seats[i] < seats.size and every j in 0..i { seats[i] != seats[j] }
-  }
-}
-
-fn has_each_once(seats: [Int]) -> Bool {
-  claim if result { is_shuffle(seats) }
-
-  var is_taken = List.filled(seats.size, false)
-  for seat in seats {
-    if not (0 <= seat < seats.size) or is_taken[seat] { return false }
-    is_taken[seat] = true
-  }
-
-  true
-}
-
-// Whether the dots of one old ring that land in one new group were a run of neighbors: if two of
-// them land there, so does every dot between.
-pub spec fn keeps_runs(from: Scene, to: Scene, depth: Int, seats: [Int]) -> Bool {
-  every last in 0..min(from.number, seats.size) {
-    every first in 0..last {
-      host = groups.group_of(to, depth, seats[first])
-      if groups.innermost_group_of(from, first) == groups.innermost_group_of(from, last)
-          and groups.group_of(to, depth, seats[last]) == host {
-        every between in first..last { groups.group_of(to, depth, seats[between]) == host }
-      }
-    }
-  }
-}
-
-// Whether the items that are alike all stand together.
-fn is_in_runs(items: [(Int, Int)]) -> Bool {
-  claim if result {
-    every last in 0..items.size {
-      every first in 0..last {
-        if items[first] == items[last] {
-          every between in first..last { items[between] == items[first] }
-        }
-      }
-    }
-  }
-
-  var seen = Set<(Int, Int)>()
-  for at, item in items {
-    if at > 0 and item == items[at - 1] { continue }
-    if seen.has(item) { return false }
-    seen.add(item)
-  }
-
-  true
-}
-
-// Reorders one ring's seats so that those in each new group stand together, at every depth. Seats
-// that already do are left as they are.
-fn in_runs(seats: [Int], levels: [Level]) -> List<Int> {
-  if seats.size <= 2 or levels.is_empty() { return copy seats }
-  shares = seats.group_by(seat => levels[0].group_holding(seat)).values()
-  shares.flat_map(share => in_runs(share, levels[1..]))
-}
+import ./seating
 
 // Returns each dot's seat, which is its position in the new picture's list. The old picture's dots
 // come first, in their order, and then any that are new. If there are too many, the last ones get
 // no seat, and leave. That breaks one old group of each depth at most.
 pub fn regroup(from: Picture, to: Picture) -> List<Int> {
-  claim result.size == to.dots.size and is_shuffle(result)
+  claim result.size == to.dots.size and seating.is_shuffle(result)
   claim every depth in 0..groups.depth_count(to.scene) {
-    keeps_runs(from.scene, to.scene, depth, result)
+    seating.keeps_runs(from.scene, to.scene, depth, result)
   }
 
   claim if from.scene == to.scene {
@@ -90,35 +22,48 @@ pub fn regroup(from: Picture, to: Picture) -> List<Int> {
 
   if from.scene == to.scene { return List.filled_by(to.dots.size, dot => dot) }
 
-  staying = min(from.dots.size, to.dots.size)
-  var move = Move { starts: points(from), goals: points(to), seats: List.filled(staying, 0) }
-  move.fill(groups.outermost(to.scene), groups.cut_off(groups.outermost(from.scene), staying))
-
-  // Each ring keeps the seats that it was given, so every group that was whole still is.
-  (old_rings, levels) = (from.rings(), to.levels())
-  rings = List.filled_by(staying, dot => old_rings.group_holding(dot))
-  var seats = List<Int>()
-  for ring in rings.chunks_by(ring => ring) {
-    seats.append(in_runs(move.seats[seats.size..seats.size + ring.size], levels))
-  }
-
-  seats.append(move.vacant)
-  if seats.size != to.dots.size or not has_each_once(seats) {
-    panic("each seat should get one dot")
-  }
-
-  for hosts in levels {
-    if not is_in_runs(
-      List.filled_by(staying, dot => (rings[dot], hosts.group_holding(seats[dot])))
-    ) {
-      panic("a ring should part into runs of neighbors")
-    }
-  }
-
+  move = seat_groups(from, to)
+  seats = mend_scattered_rings(from, to, move.seats) + move.vacant
+  seating.check(from, to, seats)
   seats
 }
 
-type Move { starts: List<Point>, goals: List<Point>, seats: List<Int>, vacant: List<Int> = [] }
+type Move {
+  starts: List<Point>,
+  goals: List<Point>,
+  seats: List<Int>,        // for each old dot that stays
+  vacant: List<Int> = [],  // the seats that are left for new dots
+}
+
+// Each new group shares the old groups that it was given among its own parts, largest first, and
+// only breaks up one that no part has room for. In a product each group's size divides the next
+// larger one's, so that order keeps as many groups whole as any could, at every depth at once.
+fn seat_groups(from: Picture, to: Picture) -> Move {
+  staying = min(from.dots.size, to.dots.size)
+  var move = Move { starts: points(from), goals: points(to), seats: List.filled(staying, 0) }
+  move.fill(groups.outermost(to.scene), groups.cut_off(groups.outermost(from.scene), staying))
+  move
+}
+
+// The last pieces of a broken ring fill the gaps that others left, so `seat_groups` can give a new
+// group two pieces that weren't neighbors. Here each ring's dots trade seats, so that each new
+// group gets one run of them. A ring keeps the seats that it was given, so every whole group stays
+// whole.
+fn mend_scattered_rings(from: Picture, to: Picture, seats: [Int]) -> List<Int> {
+  (rings, levels) = (from.rings(), to.levels())
+  List
+    .filled_by(seats.size, dot => dot)
+    .chunks_by(dot => rings.group_holding(dot))
+    .flat_map(ring => gather_by_host(seats[ring[0]..ring[0] + ring.size], levels))
+}
+
+// Reorders one ring's seats so that those in each new group stand together, at every depth. Seats
+// that already do are left as they are.
+fn gather_by_host(seats: [Int], levels: [Level]) -> List<Int> {
+  if seats.size <= 2 or levels.is_empty() { return copy seats }
+  shares = seats.group_by(seat => levels[0].group_holding(seat)).values()
+  shares.flat_map(share => gather_by_host(share, levels[1..]))
+}
 
 fn points(picture: Picture) -> List<Point> { picture.dots.map(dot => vec2(F64(dot.x), F64(dot.y))) }
 

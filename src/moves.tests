@@ -1,6 +1,7 @@
 import ./choices
 import ./pictures { Grid }
 import ./primes
+import ./scenes { Scene }
 
 // Returns every group of a scene that has two dots or more, as its first dot and its size.
 fn all_groups(scene: Scene) -> List<(Int, Int)> {
@@ -255,10 +256,5 @@ test "no dot moves if the picture stays the same" {
 
 const fours_and_pairs = [Level { count: 2, size: 4 }, Level { count: 4, size: 2 }]
 
-expect in_runs([0, 4, 2, 5, 1], fours_and_pairs) == [0, 1, 2, 4, 5]
-expect in_runs([5, 4, 1, 0, 3], fours_and_pairs) == [5, 4, 1, 0, 3]
-
-expect is_in_runs([(0, 1), (0, 1), (0, 2), (1, 1)]) and not is_in_runs([(0, 1), (0, 2), (0, 1)])
-
-expect has_each_once([2, 0, 1])
-expect not has_each_once([0, 0, 1]) and not has_each_once([1, 2, 3])
+expect gather_by_host([0, 4, 2, 5, 1], fours_and_pairs) == [0, 1, 2, 4, 5]
+expect gather_by_host([5, 4, 1, 0, 3], fours_and_pairs) == [5, 4, 1, 0, 3]
