@@ -6,6 +6,7 @@ import ./palette
 import ./pictures { Grid, Picture, screen_height, screen_width, stage_height }
 import ./shapes { Shape, Spot }
 import ./timeline { Pace, Timeline, Track, arrival, departure, rest }
+import ./troupes { Troupe }
 
 const caption_width = 1500
 
@@ -32,18 +33,22 @@ pub fn write(frames: [Frame], pace: Pace, repeats: Bool, add: fn([u8]) fails io.
     "<g id=\"dots\" {grid_transform(frames[0].picture)} fill=\"none\" stroke-linecap=\"round\">\n"
   )
   for scene in 0..frames.size {
-    for troupe in troupes(frames, scene) { add(troupe_path(frames, troupe, timing)) }
+    for troupe in troupes.joining(frames, scene) { add(troupe_path(frames, troupe, timing)) }
   }
 
   add("</g>\n</svg>\n")
 }
 
-// Chromium cuts a length short at 2^25, after density and zoom, and a fine grid goes beyond that.
-// So lengths are written with the decimal point moved left by this many places, which loses
-// nothing.
+// Chromium cuts a length short at 2^25, about 33 million, once it has multiplied it by the screen's
+// density and the zoom. With a pixel written as less than this, the screen is under 1.6 million
+// wide, which leaves room for a density of 3 at the highest zoom, 5.
+const pixel_length_limit = 1000
+
+// A fine grid has more units to a pixel than that. So lengths are written with the decimal point
+// moved left by this many places, which loses nothing.
 fn decimal_places(grid: Grid) -> Int {
   var places = 0
-  while grid.units_per_pixel >= 1000 * 10.pow(places) { places += 1 }
+  while grid.units_per_pixel >= pixel_length_limit * 10.pow(places) { places += 1 }
   places
 }
 
@@ -108,24 +113,6 @@ fn polygon(shape: Shape, grid: Grid) -> Text {
   "M" + shape.corners.map(corner => point(corner, grid)).join("L") + "Z"
 }
 
-// Dots that join together, leave together, and have the same color in each picture between. One
-// path draws them all, since a browser freezes if thousands of dots each have their own animations.
-type Troupe { joins: Int, routes: List<List<Int>> }
-
-// Returns the troupes that are new in a frame.
-fn troupes(frames: [Frame], joins: Int) -> List<Troupe> {
-  dance.joining(frames, joins)
-    .map(dot => dance.route(frames, dot))
-    .group_by(route => colors_along(frames[joins..], route))
-    .map((_, routes) => Troupe { joins, routes })
-}
-
-fn colors_along(frames: [Frame], route: [Int]) -> Text {
-  var colors = ""
-  for step, seat in route { colors.add(palette.dot(frames[step].picture.scene, seat)) }
-  colors
-}
-
 // How a troupe looks at rest, as the values of its attributes. Each dot is a line of no length,
 // which a round stroke thickens into a disc.
 type Pose { places: Text, width: Text, color: Text }
@@ -138,22 +125,18 @@ fn pose(picture: Picture, seats: [Int]) -> Pose {
   }
 }
 
-fn Troupe.pose_in(self, frames: [Frame], scene: Int) -> Pose {
-  pose(frames[scene].picture, @routes.map(route => route[scene - @joins]))
-}
-
 // Draws a troupe for the whole count. Its dots travel in their old group's color, so that the group
 // can be seen to stay together. Dots that join later grow from nothing in their seats, in dark ink,
 // and ones that leave shrink to nothing where they sat.
 fn troupe_path(frames: [Frame], troupe: Troupe, timing: Timeline) -> Text {
-  leaves = troupe.joins + troupe.routes[0].size
-  first = troupe.pose_in(frames, troupe.joins)
-  start = if troupe.joins == 0 { first } else { Pose { ..first, width: "0", color: palette.ink } }
+  (joins, leaves) = (troupe.joins, troupe.leaves)
+  first = pose(frames[joins].picture, troupe.seats(joins))
+  start = if joins == 0 { first } else { Pose { ..first, width: "0", color: palette.ink } }
 
   var places = Track("d", start.places)
   var width = Track("stroke-width", start.width), color = Track("stroke", start.color)
-  for scene in max(troupe.joins, 1)..leaves {
-    next = troupe.pose_in(frames, scene)
+  for scene in max(joins, 1)..leaves {
+    next = pose(frames[scene].picture, troupe.seats(scene))
     places.change(departure(scene - 1), arrival(scene), next.places)
     width.change(departure(scene - 1), arrival(scene), next.width)
     color.change(arrival(scene), rest(scene), next.color)
