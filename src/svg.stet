@@ -27,13 +27,13 @@ pub fn write(frames: [Frame], pace: Pace, repeats: Bool, add: fn([u8]) fails io.
     <rect width="{screen_width}" height="{screen_height}" fill="{palette.paper}"/>
 
     """)
-  for scene, frame in frames { add(backdrop(frame.picture, scene, timing)) }
+  for at, frame in frames { add(backdrop(frame.picture, at, timing)) }
 
   add(
     "<g id=\"dots\" {grid_transform(frames[0].picture)} fill=\"none\" stroke-linecap=\"round\">\n"
   )
-  for scene in 0..frames.size {
-    for troupe in troupes.joining(frames, scene) { add(troupe_path(frames, troupe, timing)) }
+  for at in 0..frames.size {
+    for troupe in troupes.joining(frames, at) { add(troupe_path(frames, troupe, timing)) }
   }
 
   add("</g>\n</svg>\n")
@@ -70,10 +70,10 @@ fn grid_transform(picture: Picture) -> Text {
 }
 
 // Draws all that belongs to one picture alone: the outlines of its groups, and its caption.
-fn backdrop(picture: Picture, scene: Int, timing: Timeline) -> Text {
-  var opacity = Track("opacity", if scene == 0 { "1" } else { "0" })
-  if scene > 0 { opacity.change(arrival(scene), rest(scene), "1") }
-  if scene < timing.scene_count - 1 { opacity.change(departure(scene), departure(scene) + 1, "0") }
+fn backdrop(picture: Picture, at: Int, timing: Timeline) -> Text {
+  var opacity = Track("opacity", if at == 0 { "1" } else { "0" })
+  if at > 0 { opacity.change(arrival(at), rest(at), "1") }
+  if at < timing.scene_count - 1 { opacity.change(departure(at), departure(at) + 1, "0") }
 
   equation = line_of_text(picture.scene.equation(), stage_height + 80, 80, palette.ink)
   description = line_of_text(picture.scene.description(), stage_height + 138, 38, palette.soft_ink)
@@ -135,11 +135,11 @@ fn troupe_path(frames: [Frame], troupe: Troupe, timing: Timeline) -> Text {
 
   var places = Track("d", start.places)
   var width = Track("stroke-width", start.width), color = Track("stroke", start.color)
-  for scene in max(joins, 1)..leaves {
-    next = pose(frames[scene].picture, troupe.seats(scene))
-    places.change(departure(scene - 1), arrival(scene), next.places)
-    width.change(departure(scene - 1), arrival(scene), next.width)
-    color.change(arrival(scene), rest(scene), next.color)
+  for at in max(joins, 1)..leaves {
+    next = pose(frames[at].picture, troupe.seats(at))
+    places.change(departure(at - 1), arrival(at), next.places)
+    width.change(departure(at - 1), arrival(at), next.width)
+    color.change(arrival(at), rest(at), next.color)
   }
 
   if leaves < frames.size { width.change(departure(leaves - 1), arrival(leaves), "0") }

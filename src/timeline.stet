@@ -11,10 +11,11 @@ pub type Pace = Duration where it > 0s, "has to be more than 0s"
 
 pub data Timeline { scene_count: Int, pace: Pace, repeats: Bool }
 
-// These give the beats at which a scene's dots arrive, its rest starts, and its dots leave.
-pub fn arrival(scene: Int) -> Int { rest(scene) - settling_beats }
-pub fn rest(scene: Int) -> Int { scene * scene_beats }
-pub fn departure(scene: Int) -> Int { rest(scene) + resting_beats }
+// These give the beats at which a scene's dots arrive, its rest starts, and its dots leave. `at` is
+// its position in the count, from 0.
+pub fn arrival(at: Int) -> Int { rest(at) - settling_beats }
+pub fn rest(at: Int) -> Int { at * scene_beats }
+pub fn departure(at: Int) -> Int { rest(at) + resting_beats }
 
 // An attribute's values over time. It's steady between changes, and eases through each one.
 pub type Track { attribute: Text, keys: List<Key> }
