@@ -21,7 +21,7 @@ test "every picture up to 600 passes the check and fills the stage, on its coars
   for scene in scenes.count(choices.range(1, 600), true) { check_fills_stage(scene) }
 }
 
-test "and so does each of those in groups of any size" {
+test "every picture up to 600 in groups of any size passes the check and fills the stage" {
   set_time_limit(120s)
   for size in 2..=300 {
     for count in 2..=600 / size { check_fills_stage(scenes.factored(count * size, size)) }
