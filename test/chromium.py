@@ -8,7 +8,8 @@ import signal
 import subprocess
 import sys
 import tempfile
-import xml.etree.ElementTree as ElementTree
+
+import program
 
 WIDTH, HEIGHT = 1600, 900
 
@@ -78,8 +79,8 @@ class Browser:
 
     def open(self, arguments):
         """Starts to play a count, and returns its file's root."""
-        subprocess.run([os.environ["PROGRAM"], *arguments.split(), "--out", self.file], check=True)
-        root = ElementTree.fromstring(self.file.read_bytes())
+        svg, root, _ = program.run(*arguments.split())
+        self.file.write_bytes(svg)
         self.visit(self.file.as_uri())
         return root
 

@@ -41,6 +41,11 @@ def steady(start, end, length):
     return view
 
 
+def at_rest(index, count):
+    """The view of one of `count` pictures, through its rest. The last rest ends the file."""
+    return steady(index, index + 0.5, count - 0.5)
+
+
 def unanimated(element, attribute):
     """The view of a viewer that can't animate."""
     return element.get(attribute)

@@ -3,12 +3,10 @@
 import cmath
 import collections
 import math
-import os
-import subprocess
-import xml.etree.ElementTree as ElementTree
 
+import program
 from film import ROUNDING, SCENES, STAGE, SVG
-from film import dots_of, numbers_in, outlines_of, scale_of, steady, unanimated
+from film import at_rest, dots_of, numbers_in, outlines_of, scale_of, steady, unanimated
 
 # Places are rounded to whole units. That can move each end of two spokes by half a unit's diagonal.
 SPOKE_ROUNDING = 4 * math.hypot(0.5, 0.5)
@@ -298,10 +296,10 @@ def check_run(arguments, numbers, interludes, pace=None, repeat=False, groups_of
         if interludes and number % 2 == 0 and pairs:
             expected.append((number, min(pairs, key=lambda pair: pair[1] - pair[0])))
 
-    command = [os.environ["PROGRAM"], *arguments] + ["--interludes"] * interludes
-    command += ["--repeat"] * repeat + (["--pace", f"{pace}s"] if pace else [])
-    command += ["--groups-of", str(groups_of)] if groups_of else []
-    root = ElementTree.fromstring(subprocess.check_output(command))
+    options = ["--interludes"] * interludes + ["--repeat"] * repeat
+    options += ["--pace", f"{pace}s"] if pace else []
+    options += ["--groups-of", groups_of] if groups_of else []
+    root = program.run(*arguments, *options).root
     assert len(root.findall(SCENES)) == len(expected)
 
     # Each picture rests for the first half of its pace, and the last rest ends the count.
@@ -311,7 +309,7 @@ def check_run(arguments, numbers, interludes, pace=None, repeat=False, groups_of
     pictures = []
     for index, (number, pair) in enumerate(expected):
         print("checking", number, pair or "")
-        picture = check_picture(root, steady(index, index + 0.5, length), number, pair, groups_of)
+        picture = check_picture(root, at_rest(index, len(expected)), number, pair, groups_of)
         if pictures:
             check_regrouping(pictures[-1], picture)
             assert expected[index - 1] != (number, pair) or picture == pictures[-1], "dots don't stay still"
@@ -320,23 +318,6 @@ def check_run(arguments, numbers, interludes, pace=None, repeat=False, groups_of
             check_travel(root, steady(index - 0.4, index - 0.1, length), pictures[-1], picture)
         pictures.append(picture)
     check_no_dot_flickers(root, pictures, length)
-
-
-def check_warning(*arguments):
-    """A run warns just when its file has dots under a pixel wide. Returns the number that it names."""
-    run = subprocess.run([os.environ["PROGRAM"], *map(str, arguments)], capture_output=True, check=True)
-    root = ElementTree.fromstring(run.stdout)
-    scenes, stage = root.findall(SCENES), root.find(STAGE)
-    for index, scene in enumerate(scenes):
-        view = steady(index, index + 0.5, len(scenes) - 0.5)
-        radius = max(dot.radius(view) for dot in dots_of(root))
-        if round(2 * radius * scale_of(stage), 9) < 1:
-            number = numbers_in(scene.find(SVG + "text").text)[0]
-            [line] = run.stderr.decode().splitlines()
-            assert line.startswith("dots: warning:") and numbers_in(line) == [number]
-            return number
-    assert not run.stderr
-    return None
 
 
 check_count(1, 130, interludes=True)
@@ -368,13 +349,3 @@ check_list([30, 30, 120, 1, 60, 15, 50, 240], interludes=False, groups_of=15)
 # In these, a ring's last pieces have to fill the gaps that others left.
 check_list([841, 220], interludes=False)
 check_list([232, 220], interludes=False, groups_of=29)
-
-assert [number for number in range(1800, 1870) if check_warning(number)] == [1861, 1867]
-assert check_warning(1840, 1880) == 1861
-assert check_warning(1868, 1858) == 1867
-assert check_warning("--numbers", "2,10000,1871,1861") == 1871
-assert check_warning(4096) is None
-assert check_warning(4096, "--interludes") == 4096
-assert check_warning(2 * 1861) == 2 * 1861
-assert check_warning(1814) is None and check_warning(1814, "--groups-of", 907) == 1814
-assert check_warning(2022) == 2022 and check_warning(2022, "--groups-of", 337) is None

@@ -1,12 +1,19 @@
 #!/usr/bin/env python3
-"""Pins what some counts show, however their files spell it, by the start of a SHA-256."""
-import hashlib
-import os
-import shlex
-import subprocess
-import xml.etree.ElementTree as ElementTree
+"""Pins what some counts show, however their files spell it, by the start of a SHA-256.
 
-from film import SCENES, STAGE, SVG, dots_of, outlines_of, scale_of, steady, track_of
+Each count has two digests. The first is of its dots, outlines, captions, timing and warning, and
+the second is of where each dot goes in each move. They were taken from the program's own output at
+commit 5c712b0, so they don't say that it's right, only that it shows what it showed then.
+
+Renew a digest only when a change is meant to alter what that count shows, and never for a tidying,
+a speedup or a new way to write the file. First see that playback.py passes, and look at the count
+in a browser. Then copy the new digest from the failure, and say in the commit what changed, and why.
+"""
+import hashlib
+import shlex
+
+import program
+from film import SCENES, STAGE, SVG, at_rest, dots_of, outlines_of, scale_of, track_of
 
 
 def digest(shown):
@@ -14,17 +21,16 @@ def digest(shown):
 
 
 def pictures_and_moves(arguments):
-    run = subprocess.run([os.environ["PROGRAM"], *shlex.split(arguments)], capture_output=True, check=True)
-    root = ElementTree.fromstring(run.stdout)
+    _, root, stderr = program.run(*shlex.split(arguments))
     scenes, scale = root.findall(SCENES), scale_of(root.find(STAGE))
 
     def pixels(length):
         return round(length.real * scale, 6), round(length.imag * scale, 6)
 
     clocks = {(each.get("dur"), each.get("repeatCount")) for each in root.findall(".//*[@attributeName]")}
-    pictures, moves, before = [sorted(clocks), run.stderr], [], {}
+    pictures, moves, before = [sorted(clocks), stderr], [], {}
     for index, scene in enumerate(scenes):
-        view = steady(index, index + 0.5, len(scenes) - 0.5)
+        view = at_rest(index, len(scenes))
         places = {dot: pixels(dot.center(view)) for dot in dots_of(root) if dot.radius(view) > 0}
         pictures += [
             sorted((place, pixels(dot.radius(view)), dot.color(view)) for dot, place in places.items()),
