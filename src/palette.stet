@@ -24,12 +24,12 @@ const wheel: List<[Int; 3]> = [
 fn hue(step: Int, steps: Int) -> Text {
   (at, beyond) = (step * wheel.size / steps, step * wheel.size % steps)
   (from, to) = (wheel[at], wheel[(at + 1) % wheel.size])
-  var color = "#"
+  var rgb = 0
   for channel in 0..3 {
-    color.add(((from[channel] * (steps - beyond) + to[channel] * beyond) / steps).hex(2))
+    rgb = 256 * rgb + (from[channel] * (steps - beyond) + to[channel] * beyond) / steps
   }
 
-  color
+  "#{rgb.hex(6)}"
 }
 
 // Each outermost group has its own color, and a prime's ring is a rainbow.
